@@ -1,0 +1,13 @@
+// The built-in list of words.
+
+const source: Str = embed "words.txt"
+
+// In capitals, and in alphabetical order.
+pub const all: List<Text> = source.upper_ascii().words().list().map(word => Text(word))
+
+pub fn is_listed(word: Str) -> Bool { all.any(listed => listed == word) }
+
+// What someone typed, as the list would spell it.
+pub fn tidy(typed: Str) -> Text { typed.trim().upper_ascii() }
+
+pub fn is_all_letters(text: Str) -> Bool { text.bytes.all(byte => byte is 'A'..='Z') }
