@@ -32,13 +32,37 @@ pub fn Surd.is_at_most(self, other: Surd) -> Bool {
 // This is rounded, so it's only for showing.
 pub fn Surd.to_float(self) -> F64 { F64(@whole) + F64(@roots) * F64(3).sqrt() }
 
+// Where the smallest number is. A tie goes to the earliest.
+pub fn find_smallest(numbers: [Surd]) -> Size? {
+  claim (result is none) == numbers.is_empty()
+  claim if result is some(at) {
+    at < numbers.size and every number in numbers { numbers[at].is_at_most(number) }
+  }
+
+  if numbers.is_empty() { return none }
+  var best: Size = 0
+  for index, number in numbers {
+    invariant best < numbers.size
+    invariant every earlier in 0..index { numbers[best].is_at_most(numbers[earlier]) }
+
+    if numbers[best].is_at_most(number) { continue }
+    prove every earlier in 0..index { number.is_at_most(numbers[earlier]) } by {
+      order_is_transitive(number, numbers[best], numbers[earlier])
+    }
+
+    best = index
+  }
+
+  best
+}
+
 // a + b√3 is at least 0 when the term with the larger square isn't negative.
 spec fn is_nonnegative(a: Int, b: Int) -> Bool { whole_leads(a, b) or roots_lead(a, b) }
 spec fn whole_leads(a: Int, b: Int) -> Bool { a >= 0 and a * a >= 3 * b * b }
 spec fn roots_lead(a: Int, b: Int) -> Bool { b >= 0 and 3 * b * b >= a * a }
 
 // A search for the smallest surd relies on this, since it only compares each with the best so far.
-pub proof fn order_is_transitive(low: Surd, middle: Surd, high: Surd) {
+proof fn order_is_transitive(low: Surd, middle: Surd, high: Surd) {
   require low.is_at_most(middle) and middle.is_at_most(high)
   claim low.is_at_most(high)
 

@@ -1,0 +1,22 @@
+// What several files' tests share.
+import math { tau }
+import ./forms { Form }
+import ./pot { Pot }
+
+pub fn pot_of(form: Form, text: Str) -> Pot {
+  var pot = Pot(form)
+  for word in text.words() { pot.add(word) }
+  pot
+}
+
+// The size of the lean by plain trigonometry, with its own copy of the weights from A to Z.
+pub fn plain_lean(letters: [u8]) -> F64 {
+  weights = [5, 7, 4, 6, 4, 3, 7, 6, 1, 2, 5, 2, 9, 6, 6, 4, 7, 6, 5, 3, 5, 4, 8, 5, 3, 5]
+  var x = 0.0, y = 0.0
+  for index, letter in letters {
+    x += F64(weights[letter - 'A']) * (F64(index) * tau / 12.0).cos()
+    y += F64(weights[letter - 'A']) * (F64(index) * tau / 12.0).sin()
+  }
+
+  x.hypot(y)
+}

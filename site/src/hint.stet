@@ -1,0 +1,19 @@
+// Finding the best word to play.
+import ./pot { Pot }
+import ./surd
+import ./words
+
+// The unused word that leaves the smallest lean. A tie goes to the first in the alphabet.
+pub fn best_word(pot: Pot, list: [Text] = words.all) -> Text? {
+  claim (result is none) == every word in list { pot.has_used(word) }
+  claim if result is some(best) { list.has(best) and not pot.has_used(best) }
+  claim if result is some(best) {
+    every word in list {
+      pot.has_used(word) or pot.clay.lean_with(best).is_at_most(pot.clay.lean_with(word))
+    }
+  }
+
+  unused = list.filter(word => not pot.has_used(word))
+  index = try surd.find_smallest(unused.map(word => pot.clay.lean_with(word).squared()))
+  unused[index]
+}
