@@ -11,3 +11,9 @@ pub fn is_listed(word: Str) -> Bool { all.any(listed => listed == word) }
 pub fn tidy(typed: Str) -> Text { typed.trim().upper_ascii() }
 
 pub fn is_all_letters(text: Str) -> Bool { text.bytes.all(byte => byte is 'A'..='Z') }
+
+// The shortest come first.
+pub fn starting_with(start: Str) -> List<Text> {
+  if start.is_empty() { return [] }
+  all.filter(word => word.starts_with(start)).sorted_by(word => word.size)
+}

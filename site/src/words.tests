@@ -10,3 +10,5 @@ test "every word has 3 to 12 capitals" {
 test "the list is in order, with no word twice" {
   for index in 1..all.size { expect all[index - 1] < all[index] }
 }
+
+expect starting_with("POTT") == ["POTTER", "POTTERY"] and starting_with("").is_empty()

@@ -1,0 +1,14 @@
+.bench { display: grid; gap: 0.6rem }
+form { display: flex; flex-direction: row; align-items: stretch; gap: 0.5rem; max-width: none }
+form button { height: auto; margin: 0; padding-inline: 1.1rem }
+
+form :global(input) {
+  flex: 1;
+  width: 0;
+  height: 3rem;
+  font: 600 1.3rem var(--serif);
+  letter-spacing: 0.1em;
+  text-transform: uppercase;
+}
+
+form :global(input::placeholder) { font-weight: 400; letter-spacing: 0; text-transform: none }

@@ -1,0 +1,45 @@
+// Where the player chooses the next word.
+import widgets/combobox
+import ./game
+import ./phrases
+import ./words
+
+const most_completions = 6
+
+pub view Bench() {
+  live completions =
+    words.starting_with(game.word).filter(word => word != game.word and not game.pot.has_used(word))
+  live would_topple =
+    game.is_playable and game.pot.clay.lean_with(game.word).passes(game.pot.form.limit)
+
+  <section class="bench" aria-label="The next word">
+    <p id="verdict" role="status" class.danger={@would_topple or game.complaint is not none}>
+      if game.complaint is some(complaint) {
+        {complaint}
+      } else if game.is_playable {
+        {phrases.forecast(game.pot, game.word)}
+      } else {
+        <span class="muted">"Type a word to see where its weight would land."</span>
+      }
+    </p>
+    <form on.submit={game.play()}>
+      <combobox.Combobox
+        id="word"
+        aria-label="Your word"
+        placeholder="Type a word"
+        maxlength="16"
+        autocapitalize="characters"
+        spellcheck="false"
+        text={game.typed}
+        options={@completions[..min(@completions.size, most_completions)]}
+        on.input={game.hold(value)}
+        on.pick={game.hold(value)}
+      >
+        view row(word) { {word} }
+      </combobox.Combobox>
+      <button class={if @would_topple { "danger" } else { "primary" }}>
+        "Coil it"
+      </button>
+    </form>
+  </section>
+}

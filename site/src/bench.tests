@@ -1,0 +1,68 @@
+import test_tabs { role }
+import ./player { open_studio, play, reading }
+
+with test_tabs
+
+test "the readings follow all the clay placed so far" {
+  tab = open_studio()
+  expect reading(tab, "#lean") == "0.0 of 15 allowed"
+  expect reading(tab, "#advice") == "Dead center. The next word starts at 1."
+  play(tab, "clay kiln wheel")
+  expect reading(tab, "#lean") == "8.3 of 15 allowed"
+  expect reading(tab, "#height") == "13 of 120 letters"
+  expect reading(tab, "#advice")
+    == "It leans toward 10, so it wants weight near 4. The next word starts at 2."
+  expect tab.value("Your word") == ""
+}
+
+test "a word is forecast before it's played" {
+  tab = open_studio()
+  play(tab, "clay")
+  tab.type("Your word", " Kiln ")
+  expect reading(tab, "#verdict") == "KILN would steady it to 10.4."
+  tab.type("Your word", "spin")
+  expect reading(tab, "#verdict") == "SPIN would leave a lean of 12.3."
+  tab.type("Your word", "wheel")
+  expect reading(tab, "#verdict") == "WHEEL would topple it, with a lean of 17.3."
+  expect reading(tab, "#lean") == "11.7 of 15 allowed"
+}
+
+test "a mistake is explained, and places no clay" {
+  tab = open_studio()
+  play(tab, "clay")
+  mistakes = [
+    ("clay", "CLAY is already in this pot."),
+    ("clayy", "CLAYY isn’t in the word list."),
+    ("it", "A word needs at least three letters."),
+    ("tea pot", "Use one word, of the letters A to Z."),
+    ("café", "Use one word, of the letters A to Z."),
+    ("", "Type a word first."),
+  ]
+  for (typed, complaint) in mistakes {
+    tab.type("Your word", typed)
+    tab.click("Coil it")
+    expect reading(tab, "#verdict") == complaint
+    expect reading(tab, "#height") == "4 of 120 letters"
+  }
+}
+
+test "the start of a word offers its unused endings" {
+  tab = open_studio()
+  play(tab, "tilt")
+  tab.type("Your word", "til")
+  expect tab.texts(role(:option)) == ["TILE", "TILL"]
+  tab.click(role(:option, "TILL"))
+  expect tab.value("Your word") == "TILL"
+}
+
+test "the pot outlasts a reload, and two tabs work on the same one" {
+  first = open_studio()
+  second = open_studio()
+  second.type("Your word", "clay")
+  play(first, "clay")
+  second.click("Coil it")
+  expect reading(second, "#verdict") == "CLAY is already in this pot."
+  play(second, "kiln")
+  first.reload()
+  expect reading(first, "#lean") == "10.4 of 15 allowed"
+}

@@ -1,0 +1,36 @@
+// How the page puts the state of a pot into words.
+import ./lean { Lean }
+import ./pot { Pot }
+import ./words
+
+// A lean that has only just passed the limit is rounded up, so that it never seems to be on it.
+pub fn lean_figure(lean: Lean, limit: Int) -> Text {
+  size = if lean.passes(limit) { max(lean.size(), F64(limit) + 0.1) } else { lean.size() }
+  size.to_fixed(1)
+}
+
+pub fn advice(pot: Pot) -> Text {
+  start = "The next word starts at {pot.clay.next_position() + 1}."
+  toward = pot.clay.lean.toward() else return "Dead center. {start}"
+  "It leans toward {toward + 1}, so it wants weight near {(toward + 6) % 12 + 1}. {start}"
+}
+
+// Why a word can't be played, if it can't.
+pub fn objection(pot: Pot, word: Str) -> Text? {
+  match try pot.refusal(word) {
+    :pot_is_over => "This pot takes no more words."
+    :already_used => "{word} is already in this pot."
+    :not_listed if word.is_empty() => "Type a word first."
+    :not_listed if not words.is_all_letters(word) => "Use one word, of the letters A to Z."
+    :not_listed if word.size < 3 => "A word needs at least three letters."
+    :not_listed => "{word} isn’t in the word list."
+  }
+}
+
+pub fn forecast(pot: Pot, word: Str) -> Text {
+  lean = pot.clay.lean_with(word)
+  figure = lean_figure(lean, pot.form.limit)
+  if lean.passes(pot.form.limit) { return "{word} would topple it, with a lean of {figure}." }
+  if pot.clay.lean.is_at_most(lean) { return "{word} would leave a lean of {figure}." }
+  "{word} would steady it to {figure}."
+}

@@ -1,0 +1,26 @@
+// The figures beside the dial.
+import ./game
+import ./phrases
+
+pub view Readings() {
+  form = game.pot.form
+  placed = game.pot.clay.letters.size
+
+  <div class="readings">
+    <dl>
+      <div>
+        <dt>"Lean"</dt>
+        <dd id="lean">
+          <b>{phrases.lean_figure(game.pot.clay.lean, form.limit)}</b>
+          " of {form.limit} allowed"
+        </dd>
+      </div>
+      <div>
+        <dt>{form.title}</dt>
+        <dd id="height"><b>"{placed}"</b>" of {form.letters_needed()} letters"</dd>
+      </div>
+    </dl>
+    <progress aria-label="Height" max={form.letters_needed()} value={placed}></progress>
+    if game.pot.stage() == :growing { <p id="advice">{phrases.advice(game.pot)}</p> }
+  </div>
+}
