@@ -1,4 +1,5 @@
 import ./bench { Bench }
+import ./dial { Dial }
 import ./readings { Readings }
 
 view Page() {
@@ -10,6 +11,7 @@ view Page() {
       </hgroup>
     </header>
     <main>
+      <Dial/>
       <Readings/>
       <Bench/>
     </main>

@@ -9,8 +9,7 @@ const most_completions = 6
 pub view Bench() {
   live completions =
     words.starting_with(game.word).filter(word => word != game.word and not game.pot.has_used(word))
-  live would_topple =
-    game.is_playable and game.pot.clay.lean_with(game.word).passes(game.pot.form.limit)
+  live would_topple = game.forecast is some(lean) and lean.passes(game.pot.form.limit)
 
   <section class="bench" aria-label="The next word">
     <p id="verdict" role="status" class.danger={@would_topple or game.complaint is not none}>

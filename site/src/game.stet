@@ -1,5 +1,6 @@
 // The page's state: the pot on the wheel, and the word in the player's hand.
 import storage
+import ./lean { Lean, position_count }
 import ./phrases
 import ./recipe { Recipe }
 import ./words
@@ -11,6 +12,15 @@ pub live pot = @saved.value.pot()
 pub var typed = ""
 pub live word = words.tidy(@typed)
 pub live is_playable = @pot.refusal(@word) is none
+
+// The letters to sketch on the pot and the dial, even before they make a word.
+pub live held_letters: Text = if @pot.stage() == :growing and words.is_all_letters(@word) {
+  @word.first_bytes(position_count)
+} else {
+  ""
+}
+
+pub live forecast: Lean? = if @is_playable { @pot.clay.lean_with(@word) } else { none }
 
 // Why the word that was last entered was refused. It stays until the word changes.
 pub var complaint: Text? = none
@@ -25,3 +35,5 @@ pub fn play() {
   @complaint = phrases.objection(@pot, held)
   if @complaint is none and @saved.change(it => it.add(held)) { hold("") }
 }
+
+pub fn prefers_stillness() -> Bool { Window.matches_media("(prefers-reduced-motion: reduce)") }

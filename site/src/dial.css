@@ -1,0 +1,1 @@
+canvas { grid-area: dial; width: 100%; height: auto }

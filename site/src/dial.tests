@@ -1,0 +1,53 @@
+import test_tabs { BrowserTab, TestColor, css, wait }
+import ./player { open_studio, play }
+
+with test_tabs
+
+const cream = TestColor { r: 246, g: 231, b: 208, a: 255 }
+const red = TestColor { r: 255, g: 107, b: 87, a: 255 }
+const green = TestColor { r: 143, g: 214, b: 168, a: 255 }
+const fresh_clay = TestColor { r: 240, g: 165, b: 110, a: 255 }
+
+// The position is numbered as on the page. The dial is 360 wide, and its limit is 82 from the
+// center.
+fn color_toward(tab: BrowserTab, position: F64, distance: F64) -> TestColor {
+  scale = tab.bounding_box(css("#dial")).width / 360.0
+  angle = (position - 1.0) * 3.14159265 / 6.0
+  (x, y) = (180.0 - distance * angle.cos(), 180.0 + distance * angle.sin())
+  tab.color_at(css("#dial"), x * scale, y * scale)
+}
+
+test "the arrow has the direction and the length of the lean" {
+  tab = open_studio()
+  play(tab, "clay kiln wheel")
+  wait(2s)
+
+  // The lean is 8.31 of 15, which is 45.4 on the dial.
+  expect color_toward(tab, 10.26, 20.0) == cream and color_toward(tab, 10.26, 40.0) == cream
+  expect color_toward(tab, 10.26, 49.0) != cream and color_toward(tab, 4.26, 20.0) != cream
+  expect color_toward(tab, 4.26, 157.0) == green and color_toward(tab, 10.26, 157.0) != green
+  expect color_toward(tab, 7.0, 82.0) == red
+}
+
+test "the forecast is green inside the limit, and red beyond it" {
+  tab = open_studio()
+  play(tab, "clay")
+  tab.type("Your word", "kiln")
+  wait(2s)
+  expect color_toward(tab, 4.43, 10.424 / 15.0 * 82.0) == green
+  tab.type("Your word", "wheel")
+  wait(1s)
+  expect color_toward(tab, 5.1, 17.318 / 15.0 * 82.0) == red
+  expect color_toward(tab, 4.43, 10.424 / 15.0 * 82.0) != green
+}
+
+test "held letters land after the last word, and heavy ones are fatter" {
+  tab = open_studio()
+  play(tab, "clay")
+  tab.type("Your word", "mim")
+  wait(2s)
+  fat_lumps = [1, 2, 3, 4, 5, 6, 7, 8, 9, 10, 11, 12].filter(
+    position => color_toward(tab, F64(position), 134.0 - 19.0) == fresh_clay
+  )
+  expect fat_lumps == [5, 7]
+}
