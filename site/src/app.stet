@@ -1,6 +1,7 @@
 import ./bench { Bench }
 import ./dial { Dial }
 import ./readings { Readings }
+import ./wheel { Wheel }
 
 view Page() {
   <div class="page dark">
@@ -11,6 +12,7 @@ view Page() {
       </hgroup>
     </header>
     <main>
+      <div class="studio"><Wheel/></div>
       <Dial/>
       <Readings/>
       <Bench/>

@@ -1,6 +1,6 @@
-.bench { display: grid; gap: 0.6rem }
+.bench { grid-area: bench; display: grid; align-content: start; gap: 0.6rem }
 form { display: flex; flex-direction: row; align-items: stretch; gap: 0.5rem; max-width: none }
-form button { height: auto; margin: 0; padding-inline: 1.1rem }
+form button { height: 3rem; margin: 0; padding-inline: 1.1rem }
 
 form :global(input) {
   flex: 1;

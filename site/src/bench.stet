@@ -29,6 +29,7 @@ pub view Bench() {
         maxlength="16"
         autocapitalize="characters"
         spellcheck="false"
+        no_options=""
         text={game.typed}
         options={@completions[..min(@completions.size, most_completions)]}
         on.input={game.hold(value)}

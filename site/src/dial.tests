@@ -18,7 +18,8 @@ fn color_toward(tab: BrowserTab, position: F64, distance: F64) -> TestColor {
 }
 
 test "the arrow has the direction and the length of the lean" {
-  tab = open_studio()
+  set_time_limit(2m)
+  tab = open_studio(is_still: false)
   play(tab, "clay kiln wheel")
   wait(2s)
 

@@ -6,7 +6,7 @@ pub table Form | title: Str | turns: Int | limit: Int {
   bowl         | "Bowl"     | 4          | 20
   jar          | "Jar"      | 7          | 18
   vase         | "Vase"     | 10         | 15
-  amphora      | "Amphora"  | 14         | 11
+  bottle       | "Bottle"   | 14         | 11
 }
 
 pub fn Form.letters_needed(self) -> Int { @turns * position_count }

@@ -1,9 +1,10 @@
 // What the page tests share. Their figures were worked out apart from the page, by trigonometry.
-import test_tabs { BrowserTab, css, open_blank_tab }
+import test_tabs { BrowserTab, TestColor, css, open_blank_tab }
 
-// The frame rate is low because every frame has to be drawn.
-pub fn open_studio() -> BrowserTab {
+// A test's frames are slow to draw, so there are few of them, and most tests keep the wheel still.
+pub fn open_studio(is_still: Bool = true) -> BrowserTab {
   tab = open_blank_tab()
+  tab.set_reduced_motion(is_still)
   tab.set_frame_rate(4)
   tab.visit("/")
   tab
@@ -17,3 +18,18 @@ pub fn play(tab: BrowserTab, text: Str) {
 }
 
 pub fn reading(tab: BrowserTab, selector: Str) -> Text { tab.texts(css(selector)).join(" | ") }
+
+// Samples a grid of points, given in the scene's own units, which are 600 across and 720 down.
+pub fn scene_colors(tab: BrowserTab, xs: [Int], ys: [Int]) -> List<TestColor> {
+  box = tab.bounding_box(css("#wheel"))
+  var colors = List<TestColor>()
+  for y in ys {
+    for x in xs {
+      colors.push(
+        tab.color_at(css("#wheel"), F64(x) / 600.0 * box.width, F64(y) / 720.0 * box.height)
+      )
+    }
+  }
+
+  colors
+}

@@ -1,3 +1,4 @@
+.readings { grid-area: readings; align-self: center }
 .readings, dl { display: grid; grid-template-columns: 1fr; gap: 0.6rem; margin: 0 }
 dl > div { display: block }
 dt { color: var(--muted-foreground); font-size: 0.72rem; letter-spacing: 0.12em; text-transform: uppercase }
