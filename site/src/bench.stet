@@ -2,6 +2,7 @@
 import widgets/combobox
 import ./game
 import ./phrases
+import ./tray { Tray, WeightKey }
 import ./words
 
 const most_completions = 6
@@ -41,5 +42,7 @@ pub view Bench() {
         "Coil it"
       </button>
     </form>
+    <Tray/>
+    <WeightKey/>
   </section>
 }

@@ -1,5 +1,6 @@
 // The page's state: the pot on the wheel, and the word in the player's hand.
 import storage
+import ./hint
 import ./lean { Lean, position_count }
 import ./phrases
 import ./recipe { Recipe }
@@ -29,6 +30,8 @@ pub fn hold(text: Str) {
   @typed = text
   @complaint = none
 }
+
+pub fn hold_hint() { hold(hint.best_word(@pot) else return) }
 
 pub fn play() {
   held = copy @word

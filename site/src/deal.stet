@@ -1,0 +1,27 @@
+// A handful of words to try, for a player who has none in mind.
+import random
+import ./pot { Pot }
+import ./words
+
+const hand_size = 12
+const helpful_count = 3
+
+// Most are drawn blindly, but a few always leave the pot within half its limit, if any word can.
+pub fn deal(pot: Pot, seed: Int) -> List<Text> {
+  var rng = random.stream(seed, pot.coils.size)
+  var deck = words.all.filter(word => not pot.has_used(word))
+  rng.shuffle(edit deck)
+
+  var hand = List<Text>()
+  for word in deck {
+    if hand.size == helpful_count { break }
+    if not pot.clay.lean_with(word).passes(pot.form.limit / 2) { hand.push(word) }
+  }
+
+  for word in reverse deck {
+    if hand.size == hand_size { break }
+    if not hand.has(word) { hand.push(word) }
+  }
+
+  hand.sorted_by(word => (word.size, word[..]))
+}

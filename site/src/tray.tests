@@ -1,0 +1,40 @@
+import test_tabs { css }
+import ./helpers { plain_lean }
+import ./player { open_studio, play, reading }
+
+with test_tabs
+
+test "a word from the tray is tried first, and only placed by Coil it" {
+  tab = open_studio()
+  word = tab.attribute(css(".tray button:first-child"), "aria-label") else panic("no words")
+  tab.double_click(word)
+  expect tab.value("Your word") == word and reading(tab, "#height") == "0 of 120 letters"
+  tab.double_click("Coil it")
+  expect reading(tab, "#height") == "{word.size} of 120 letters"
+  expect reading(tab, "#lean b") == plain_lean(word).to_fixed(1)
+}
+
+test "Other words deals again, and leaves the pot alone" {
+  tab = open_studio()
+  play(tab, "clay")
+  before = tab.texts(css(".tray button"))
+  tab.click("Other words")
+  expect tab.count(css(".tray button")) == 12 and tab.texts(css(".tray button")) != before
+  expect reading(tab, "#lean b") == "11.7"
+}
+
+test "the hint is the word that leaves the smallest lean, and Enter plays it" {
+  tab = open_studio()
+  play(tab, "clay")
+  tab.click("Hint")
+  expect reading(tab, "#verdict") == "ORCHESTRA would steady it to 0.8."
+  expect reading(tab, "#lean b") == "11.7"
+  tab.press("enter")
+  expect reading(tab, "#lean b") == "0.8"
+}
+
+test "the key gives every letter's weight" {
+  tab = open_studio()
+  expect reading(tab, ".key dt") == "1 | 2 | 3 | 4 | 5 | 6 | 7 | 8 | 9"
+  expect reading(tab, ".key dd") == "I | JL | FTY | CEPV | AKSUXZ | DHNOR | BGQ | W | M"
+}
