@@ -19,7 +19,7 @@ body { background: #1a1310 }
 .page > header hgroup { flex: 1 }
 
 h1 { font-size: 1.75rem; font-weight: 500 }
-h2 { font-size: 1.4rem; font-weight: 500 }
+h2 { font: 500 1.4rem var(--serif) }
 
 main {
   display: grid;

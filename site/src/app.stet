@@ -1,5 +1,7 @@
 import ./bench { Bench }
 import ./dial { Dial }
+import ./ending { Collapse, Finish }
+import ./game
 import ./readings { Readings }
 import ./wheel { Wheel }
 
@@ -15,7 +17,11 @@ view Page() {
       <div class="studio"><Wheel/></div>
       <Dial/>
       <Readings/>
-      <Bench/>
+      match game.pot.stage() {
+        :growing => <Bench/>
+        :collapsed => <Collapse/>
+        :finished => <Finish/>
+      }
     </main>
   </div>
 }

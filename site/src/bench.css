@@ -1,4 +1,5 @@
 .bench { grid-area: bench; display: grid; align-content: start; gap: 0.6rem }
+p { margin: 0 }
 form { display: flex; flex-direction: row; align-items: stretch; gap: 0.5rem; max-width: none }
 form button { height: 3rem; margin: 0; padding-inline: 1.1rem }
 

@@ -27,6 +27,7 @@ pub view Bench() {
         id="word"
         aria-label="Your word"
         placeholder="Type a word"
+        autofocus={not game.has_touch_screen}
         maxlength="16"
         autocapitalize="characters"
         spellcheck="false"

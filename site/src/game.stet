@@ -1,5 +1,6 @@
 // The page's state: the pot on the wheel, and the word in the player's hand.
 import storage
+import ./glazes { Glaze }
 import ./hint
 import ./lean { Lean, position_count }
 import ./phrases
@@ -8,7 +9,11 @@ import ./words
 
 live saved = storage.slot("wheel", Recipe {})
 
-pub live pot = @saved.value.pot()
+pub live recipe = @saved.value
+pub live pot = @recipe.pot()
+
+// A phone's keyboard would cover the dial, so there the field never takes the focus by itself.
+pub var has_touch_screen = Window.matches_media("(pointer: coarse)")
 
 pub var typed = ""
 pub live word = words.tidy(@typed)
@@ -31,12 +36,24 @@ pub fn hold(text: Str) {
   @complaint = none
 }
 
-pub fn hold_hint() { hold(hint.best_word(@pot) else return) }
+pub fn hold_hint() {
+  hold(hint.best_word(@pot) else return)
+  @saved.change(it => it.count_hint())
+}
 
 pub fn play() {
   held = copy @word
   @complaint = phrases.objection(@pot, held)
   if @complaint is none and @saved.change(it => it.add(held)) { hold("") }
+}
+
+pub fn mend() { @saved.change(it => it.mend()) }
+
+pub fn glaze_with(glaze: Glaze) { @saved.change(it => it.glaze = glaze) }
+
+pub fn start_again() {
+  @saved.set(Recipe { form: @recipe.form })
+  hold("")
 }
 
 pub fn prefers_stillness() -> Bool { Window.matches_media("(prefers-reduced-motion: reduce)") }

@@ -12,6 +12,6 @@ test "a toppling word is laid in full before the pot falls, and then the wheel s
 }
 
 test "a new pot shows none of the last one" {
-  pose = advanced(Pose { laid: 50.0, slump: 1.0 }, Pot(:jar), 0.01)
-  expect pose.laid == 0.0 and pose.slump == 0.0
+  pose = advanced(Pose { laid: 50.0, slump: 1.0, fired: 1.0 }, Pot(:jar), 0.01)
+  expect pose.laid == 0.0 and pose.slump == 0.0 and pose.fired == 0.0
 }

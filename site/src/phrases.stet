@@ -1,6 +1,8 @@
 // How the page puts the state of a pot into words.
+import ./grade { average_lean }
 import ./lean { Lean }
 import ./pot { Pot }
+import ./recipe { Recipe }
 import ./words
 
 // A lean that has only just passed the limit is rounded up, so that it never seems to be on it.
@@ -34,3 +36,16 @@ pub fn forecast(pot: Pot, word: Str) -> Text {
   if pot.clay.lean.is_at_most(lean) { return "{word} would leave a lean of {figure}." }
   "{word} would steady it to {figure}."
 }
+
+pub fn summary(recipe: Recipe) -> Text {
+  pot = recipe.pot()
+  var parts: List<Text> = [
+    pot.coils.size.with_noun("word", "words"),
+    "average lean {average_lean(pot).to_fixed(1)}",
+    if recipe.hints.is_empty() { "no hints" } else { recipe.hints.size.with_noun("hint", "hints") },
+  ]
+  if not recipe.mends.is_empty() { parts.push(recipe.mends.size.with_noun("mend", "mends")) }
+  parts.join(", ")
+}
+
+pub fn inscription(pot: Pot) -> Text { pot.coils.map(coil => coil.word.lower_ascii()).join(" · ") }

@@ -1,4 +1,5 @@
 // What the page tests share. Their figures were worked out apart from the page, by trigonometry.
+import json
 import test_tabs { BrowserTab, TestColor, css, open_blank_tab }
 
 // A test's frames are slow to draw, so there are few of them, and most tests keep the wheel still.
@@ -32,4 +33,17 @@ pub fn scene_colors(tab: BrowserTab, xs: [Int], ys: [Int]) -> List<TestColor> {
   }
 
   colors
+}
+
+// These come to 116 letters, and GLAZE finishes the vase.
+pub const almost_a_vase =
+  "LIP LIFT FIRE TALL LITTLE TILT CLAY WHEEL HAND TURN LUMP STILL RIM WILLOW "
+    + "SLOW LILY CENTER LIGHT KILN STEADY WATER EARTH PINCH SOFT SILT COIL"
+
+// Opens the page with these words already on the wheel.
+pub fn open_with(form: Str, text: Str) -> BrowserTab {
+  tab = open_studio()
+  words = json.encode(text.words().list().map(word => Text(word)))
+  tab.store(:local, "wheel", "\{\"form\": \"{form}\", \"words\": {words}}")
+  tab
 }

@@ -1,7 +1,7 @@
 // A pot as a coil of clay with its words on it, lit from the upper left.
 import browser
 import math { pi }
-import ./paint { Point, trace_path, write }
+import ./paint { Point, line, trace_path, write }
 import ./pot { Pot }
 import ./shape { Pose, Rope, trim }
 import ./surface { Color, Surface }
@@ -20,11 +20,17 @@ const bands: List<Band> = [
   Band { width: 0.42, rise: 0.28, light: 0.04 },
 ]
 
+const glint = Band { width: 0.09, rise: 0.58, light: 1.0 }
+
 pub fn draw_pot(pen: CanvasRenderingContext2D, pot: Pot, pose: Pose, surface: Surface) {
   rope = Rope(pot)
   for sweep in sweeps(pose) {
     draw_sweep(pen, rope, pose, sweep, surface)
-    if sweep.is_near { draw_lettering(pen, pot, rope, pose, sweep, surface) }
+    if not sweep.is_near { continue }
+    draw_lettering(pen, pot, rope, pose, sweep, surface)
+    for seam in surface.seams {
+      if sweep.from <= F64(seam) <= sweep.to { draw_seam(pen, F64(seam), rope, pose) }
+    }
   }
 }
 
@@ -64,10 +70,25 @@ fn draw_sweep(
   (one_end, other_end) = (rope.point_at(start, pose).x, rope.point_at(start + 6.0, pose).x)
   (left, right) = (min(one_end, other_end) - 22.0, max(one_end, other_end) + 22.0)
 
+  color = surface.foot.toward(surface.body, rope.share_of_height(start))
   for band in bands {
-    pen.fill_style = shading(pen, left, right, surface.body.lit(band.light), sweep.is_near)
+    pen.fill_style = shading(pen, left, right, color.lit(band.light), sweep.is_near)
     fill_band(pen, points, girths, band)
   }
+
+  if sweep.is_near and surface.gloss > 0.0 {
+    pen.fill_style = shine(pen, left, right, surface.gloss)
+    fill_band(pen, points, girths, glint)
+  }
+}
+
+fn shine(pen: CanvasRenderingContext2D, left: F64, right: F64, gloss: F64) -> CanvasGradient {
+  gradient = pen.create_linear_gradient(left, 0, right, 0)
+  for (at, strength) in [(0.1, 0.0), (0.27, 0.75), (0.5, 0.05), (0.8, 0.14), (0.9, 0.0)] {
+    gradient.add_color_stop(at, "rgb(255 255 255 / {(strength * gloss).to_fixed(2)})")
+  }
+
+  gradient
 }
 
 fn shading(
@@ -158,4 +179,13 @@ fn stamp(
     surface.lettering.lit(min(pose.angle_at(place).cos() * 0.3, 0.0)).css(),
   )
   pen.restore()
+}
+
+// A mend is a crack across the coil, filled with gold.
+fn draw_seam(pen: CanvasRenderingContext2D, place: F64, rope: Rope, pose: Pose) {
+  crack = [(0.06, -0.95), (-0.08, -0.45), (0.07, -0.05), (-0.06, 0.45), (0.04, 0.95)]
+  points = crack.map(((along, down)) => rope.point_at(place + along, pose)
+    .plus(Point { y: down * rope.girth_at(place) }))
+  line(pen, points, "#7a4d08", 6.0)
+  line(pen, points, "#ffd45e", 3.5)
 }

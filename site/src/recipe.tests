@@ -9,3 +9,10 @@ test "a refused word changes nothing" {
   var recipe = Recipe { words: ["CLAY"] }
   expect not recipe.add("CLAY") and recipe.words == ["CLAY"]
 }
+
+test "only a collapsed pot can be mended, so mending twice takes off one word" {
+  var recipe = Recipe { words: ["CLAY", "WHEEL"] }
+  recipe.mend()
+  recipe.mend()
+  expect recipe.words == ["CLAY"] and recipe.mends == [4]
+}

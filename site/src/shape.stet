@@ -20,13 +20,14 @@ pub data Pose {
   spin: F64 = 0.0,   // In radians.
   laid: F64 = 0.0,   // How much of the coil is drawn.
   slump: F64 = 0.0,  // This runs from 0 to 1 as a pot collapses.
+  fired: F64 = 0.0,  // This does too, as a finished pot goes through the kiln.
 }
 
 pub fn resting_pose(pot: Pot) -> Pose {
   placed = F64(pot.clay.letters.size)
   match pot.stage() {
     :growing => Pose { laid: placed }
-    :finished => Pose { laid: placed + trim }
+    :finished => Pose { laid: placed + trim, fired: 1.0 }
     :collapsed => Pose { laid: placed, slump: 1.0 }
   }
 }
@@ -100,6 +101,8 @@ pub fn Rope.new(pot: Pot) -> Rope {
 pub fn Pose.angle_at(self, place: F64) -> F64 { angle_of(place - 0.5) + @spin }
 
 pub fn Rope.girth_at(self, place: F64) -> F64 { along_curve(@girths, place + 0.5) }
+
+pub fn Rope.share_of_height(self, place: F64) -> F64 { (place / @top).clamp(0.0, 1.0) }
 
 pub fn Rope.point_at(self, place: F64, pose: Pose) -> Point {
   height = (place + trim_rise).clamp(0.0, @top) / 12.0 * pitch

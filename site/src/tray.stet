@@ -6,10 +6,10 @@ import ./letters { heaviest, letters_weighing, weight }
 
 const seed_count = 1_000_000
 
-// After a click of the mouse, Enter plays the word. A phone's keyboard would cover the dial, and
-// someone who is tabbing through the words would lose their place.
+// After a click of the mouse, Enter plays the word. Someone who is tabbing through the words keeps
+// their place.
 fn offer_to_play(click: PointerEvent) {
-  if click.click_count == 0 or Window.matches_media("(pointer: coarse)") { return }
+  if click.click_count == 0 or game.has_touch_screen { return }
   Window.focus("word")
 }
 

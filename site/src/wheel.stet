@@ -4,7 +4,7 @@ import extra/gestures
 import ./game
 import ./motion
 import ./shape { Pose, resting_pose }
-import ./surface { wet_clay }
+import ./surface { surface_of }
 import ./wheel_picture { Scene, draw_scene }
 
 const radians_a_pixel = 0.008
@@ -18,7 +18,8 @@ pub view Wheel() {
     var last_frame = await Window.next_frame()
     var drawn: Scene? = none
     loop {
-      scene = Scene { pot: game.pot, pose: @pose, surface: wet_clay, held: game.held_letters }
+      surface = surface_of(game.recipe, @pose.fired)
+      scene = Scene { pot: game.pot, pose: @pose, surface, held: game.held_letters }
       if drawn != scene { draw_scene(pen, scene) }
       drawn = scene
       now = await Window.next_frame()

@@ -1,0 +1,58 @@
+// What takes the bench's place once a pot has fallen or been finished.
+import icons { Icon }
+import ./game
+import ./glazes { Glaze }
+import ./grade { grade_of }
+import ./phrases
+import ./surface { glazed }
+
+pub view Collapse() {
+  last_word = game.pot.coils.last()?.word else return
+  lean = phrases.lean_figure(game.pot.clay.lean, game.pot.form.limit)
+
+  <section class="ending">
+    <h2 tabindex="-1" autofocus>"The {game.pot.form.name} has collapsed"</h2>
+    <p id="outcome">
+      "{last_word} took the lean to {lean}, past the limit of {game.pot.form.limit}."
+    </p>
+    <p class="muted">
+      "You can take that word off and go on. The mend will show as a seam of gold."
+    </p>
+    <div class="row">
+      <button class="primary" on.click={game.mend()}><Icon name={icons.bandage}/>"Mend it"</button>
+      <button on.click={game.start_again()}>"Start again"</button>
+    </div>
+  </section>
+}
+
+pub view Finish() {
+  grade = grade_of(game.pot)
+
+  <section class="ending">
+    <h2 tabindex="-1" autofocus>"{grade.title} {game.pot.form.name}"</h2>
+    <p><Stars count={grade.stars}/><span id="outcome">{phrases.summary(game.recipe)}</span></p>
+    <p class="inscription">{phrases.inscription(game.pot)}</p>
+    <div class="glazes" role="group" aria-label="Glaze">
+      for glaze in Glaze.all {
+        color = glazed(glaze).body
+        <button
+          class="plain"
+          aria-pressed={game.recipe.glaze == glaze}
+          on.click={game.glaze_with(glaze)}
+        >
+          <span style.--glaze="rgb({color.red} {color.green} {color.blue})"></span>
+          {glaze.title}
+        </button>
+      }
+    </div>
+    <div class="row">
+      <button class="primary" on.click={game.start_again()}>"Make another"</button>
+    </div>
+  </section>
+}
+
+pub view Stars(count: Int) {
+  <span class="stars" role="img" aria-label="{count} of 3 stars">
+    "{"★".repeat(count)}{"☆".repeat(3 - count)}"
+  </span>
+}

@@ -1,0 +1,58 @@
+import test_tabs { BrowserTab, css, role, wait }
+import ./player { almost_a_vase, open_studio, open_with, play, reading, scene_colors }
+
+with test_tabs
+
+test "passing the limit collapses the pot, and a mend takes off just the last word" {
+  tab = open_studio()
+  play(tab, "clay wheel")
+  expect reading(tab, "#outcome") == "WHEEL took the lean to 17.3, past the limit of 15."
+  expect not tab.is_visible("Your word")
+  tab.press("enter")
+  tab.reload()
+  expect tab.is_visible("The vase has collapsed")
+
+  tab.click("Mend it")
+  expect reading(tab, "#lean b") == "11.7" and reading(tab, "#height") == "4 of 120 letters"
+  play(tab, "kiln wheel")
+  expect reading(tab, "#lean b") == "8.3"
+}
+
+test "a collapsed pot can be started again" {
+  tab = open_studio()
+  play(tab, "mammoth")
+  tab.click("Start again")
+  expect reading(tab, "#lean b") == "0.0" and reading(tab, "#height") == "0 of 120 letters"
+}
+
+test "a word that reaches the top but passes the limit doesn't finish the pot" {
+  tab = open_with("vase", almost_a_vase)
+  play(tab, "mammoth")
+  expect tab.is_visible("The vase has collapsed")
+}
+
+test "a finished pot is graded, and owns up to its hints and mends" {
+  tab = open_with("vase", almost_a_vase)
+  tab.double_click("Hint")
+  play(tab, "mammoth")
+  tab.click("Mend it")
+  play(tab, "glaze")
+  expect tab.is_visible("A steady vase") and tab.is_visible(role(:img, "2 of 3 stars"))
+  expect reading(tab, "#outcome") == "27 words, average lean 8.7, 1 hint, 1 mend"
+  expect reading(tab, ".inscription") == "{almost_a_vase} GLAZE".lower_ascii().replace(" ", " · ")
+}
+
+// How much redder than blue the pot's belly is.
+fn warmth(tab: BrowserTab) -> Int {
+  wait(1s)
+  scene_colors(tab, [270, 300, 330], [380, 395, 410]).sum(color => color.r - color.b) / 9
+}
+
+test "the pot takes the glaze that's chosen, and keeps it" {
+  tab = open_with("vase", "{almost_a_vase} GLAZE")
+  tab.click("Honey")
+  expect warmth(tab) > 40
+  tab.click("Cobalt")
+  tab.reload()
+  expect warmth(tab) < -40
+}
