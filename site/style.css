@@ -24,19 +24,9 @@ h2 { font: 500 1.4rem var(--serif) }
 main {
   display: grid;
   grid-template:
-    "studio dial readings" auto
-    "studio bench bench" 1fr
+    "room dial readings" auto
+    "room bench bench" 1fr
     / minmax(0, 1fr) 21rem 11rem;
   gap: 0.5rem 1.5rem;
   min-height: clamp(36rem, 100dvh - 7.25rem, 54rem);
-}
-
-.studio {
-  grid-area: studio;
-  position: relative;
-  overflow: hidden;
-  border-radius: 18px;
-  background:
-    radial-gradient(55% 60% at 44% 46%, #f0b27a30, transparent),
-    linear-gradient(#2f231c, #3a2a20 76%, #1f1612 76.2%, #140e0b);
 }

@@ -1,27 +1,33 @@
+import icons { Icon }
 import ./bench { Bench }
 import ./dial { Dial }
 import ./ending { Collapse, Finish }
 import ./game
+import ./new_pot { NewPotDialog }
 import ./readings { Readings }
-import ./wheel { Wheel }
+import ./room { Room }
 
 view Page() {
+  var is_choosing = false
+
   <div class="page dark">
     <header>
       <hgroup>
         <h1>"Centering a Pot of Words"</h1>
         <p>"An M is a fat lump of clay. An I is barely a pinch. Keep the pot from leaning."</p>
       </hgroup>
+      <button on.click={@is_choosing = true}><Icon name={icons.amphora}/>"New pot"</button>
     </header>
     <main>
-      <div class="studio"><Wheel/></div>
+      <Room/>
       <Dial/>
       <Readings/>
       match game.pot.stage() {
         :growing => <Bench/>
         :collapsed => <Collapse/>
-        :finished => <Finish/>
+        :finished => <Finish on.another={@is_choosing = true}/>
       }
     </main>
+    if @is_choosing { <NewPotDialog on.close={@is_choosing = false}/> }
   </div>
 }

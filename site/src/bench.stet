@@ -16,8 +16,10 @@ pub view Bench() {
     <p id="verdict" role="status" class.danger={@would_topple or game.complaint is not none}>
       if game.complaint is some(complaint) {
         {complaint}
+      } else if game.forecast is some(lean) {
+        {phrases.forecast(game.pot, game.word, lean)}
       } else if game.is_playable {
-        {phrases.forecast(game.pot, game.word)}
+        "{game.word} is in the list. The rest is up to your eye."
       } else {
         <span class="muted">"Type a word to see where its weight would land."</span>
       }

@@ -25,7 +25,7 @@ pub view Collapse() {
   </section>
 }
 
-pub view Finish() {
+pub view Finish(on.another) {
   grade = grade_of(game.pot)
 
   <section class="ending">
@@ -46,7 +46,7 @@ pub view Finish() {
       }
     </div>
     <div class="row">
-      <button class="primary" on.click={game.start_again()}>"Make another"</button>
+      <button class="primary" on.click={on.another()}>"Make another"</button>
     </div>
   </section>
 }

@@ -1,5 +1,6 @@
 // The page's state: the pot on the wheel, and the word in the player's hand.
 import storage
+import ./forms { Form }
 import ./glazes { Glaze }
 import ./hint
 import ./lean { Lean, position_count }
@@ -26,7 +27,11 @@ pub live held_letters: Text = if @pot.stage() == :growing and words.is_all_lette
   ""
 }
 
-pub live forecast: Lean? = if @is_playable { @pot.clay.lean_with(@word) } else { none }
+pub live forecast: Lean? = if @is_playable and not @recipe.is_by_eye {
+  @pot.clay.lean_with(@word)
+} else {
+  none
+}
 
 // Why the word that was last entered was refused. It stays until the word changes.
 pub var complaint: Text? = none
@@ -51,9 +56,11 @@ pub fn mend() { @saved.change(it => it.mend()) }
 
 pub fn glaze_with(glaze: Glaze) { @saved.change(it => it.glaze = glaze) }
 
-pub fn start_again() {
-  @saved.set(Recipe { form: @recipe.form })
+pub fn start(form: Form, is_by_eye: Bool) {
+  @saved.set(Recipe { form, is_by_eye })
   hold("")
 }
+
+pub fn start_again() { start(@recipe.form, @recipe.is_by_eye) }
 
 pub fn prefers_stillness() -> Bool { Window.matches_media("(prefers-reduced-motion: reduce)") }

@@ -29,8 +29,7 @@ pub fn objection(pot: Pot, word: Str) -> Text? {
   }
 }
 
-pub fn forecast(pot: Pot, word: Str) -> Text {
-  lean = pot.clay.lean_with(word)
+pub fn forecast(pot: Pot, word: Str, lean: Lean) -> Text {
   figure = lean_figure(lean, pot.form.limit)
   if lean.passes(pot.form.limit) { return "{word} would topple it, with a lean of {figure}." }
   if pot.clay.lean.is_at_most(lean) { return "{word} would leave a lean of {figure}." }
@@ -45,6 +44,7 @@ pub fn summary(recipe: Recipe) -> Text {
     if recipe.hints.is_empty() { "no hints" } else { recipe.hints.size.with_noun("hint", "hints") },
   ]
   if not recipe.mends.is_empty() { parts.push(recipe.mends.size.with_noun("mend", "mends")) }
+  if recipe.is_by_eye { parts.push("made by eye") }
   parts.join(", ")
 }
 

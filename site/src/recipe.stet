@@ -8,6 +8,7 @@ pub data Recipe {
   form: Form = :vase,
   words: List<Text> = [],
   glaze: Glaze = :celadon,
+  is_by_eye: Bool = false,
   // These hold how many letters the pot had at each hint, and after each mend.
   hints: List<Int> = [],
   mends: List<Int> = [],

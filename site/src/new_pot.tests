@@ -1,0 +1,41 @@
+import test_tabs { role }
+import ./player { open_studio, play, reading }
+
+with test_tabs
+
+test "each form has its own height and limit" {
+  tab = open_studio()
+  for (title, letters, limit) in [("Bowl", 48, 20), ("Jar", 84, 18), ("Bottle", 168, 11)] {
+    tab.click("New pot")
+    tab.click(role(:radio, title))
+    tab.click("Start")
+    expect reading(tab, "#height") == "0 of {letters} letters"
+    expect reading(tab, "#lean") == "0.0 of {limit} allowed"
+  }
+
+  // CLAY leans by 11.7, which a vase would have stood.
+  play(tab, "clay")
+  expect tab.is_visible("The bottle has collapsed")
+}
+
+test "the dialog warns before a pot is scrapped, and Cancel keeps it" {
+  tab = open_studio()
+  play(tab, "clay")
+  tab.click("New pot")
+  expect tab.is_visible("Starting will scrap the vase that’s on the wheel.")
+  tab.click(role(:radio, "Bowl"))
+  tab.click("Cancel")
+  expect reading(tab, "#height") == "4 of 120 letters"
+}
+
+test "working by eye gives nothing away, and goes on after a collapse" {
+  tab = open_studio()
+  tab.click("New pot")
+  tab.click(role(:switch))
+  tab.click("Start")
+  play(tab, "mammoth")
+  tab.click("Start again")
+  tab.type("Your word", "mammoth")
+  expect reading(tab, "#verdict") == "MAMMOTH is in the list. The rest is up to your eye."
+  expect reading(tab, ".bench button.primary") == "Coil it"
+}
