@@ -1,4 +1,5 @@
 import icons { Icon }
+import widgets/dialog
 import ./bench { Bench }
 import ./dial { Dial }
 import ./ending { Collapse, Finish }
@@ -6,6 +7,7 @@ import ./game
 import ./new_pot { NewPotDialog }
 import ./readings { Readings }
 import ./room { Room }
+import ./shelf { Shelf }
 
 view Page() {
   var is_choosing = false
@@ -28,6 +30,8 @@ view Page() {
         :finished => <Finish on.another={@is_choosing = true}/>
       }
     </main>
+    <Shelf/>
+    <dialog.ConfirmDialog/>
     if @is_choosing { <NewPotDialog on.close={@is_choosing = false}/> }
   </div>
 }

@@ -46,7 +46,7 @@ pub view Finish(on.another) {
       }
     </div>
     <div class="row">
-      <button class="primary" on.click={on.another()}>"Make another"</button>
+      <button class="primary" on.click={on.another()}>"Shelve it and make another"</button>
     </div>
   </section>
 }

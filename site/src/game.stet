@@ -5,12 +5,13 @@ import ./glazes { Glaze }
 import ./hint
 import ./lean { Lean, position_count }
 import ./phrases
-import ./recipe { Recipe }
+import ./studio { Studio }
 import ./words
 
-live saved = storage.slot("wheel", Recipe {})
+live saved = storage.slot("studio", Studio {})
 
-pub live recipe = @saved.value
+pub live recipe = @saved.value.wheel
+pub live shelf = @saved.value.shelf
 pub live pot = @recipe.pot()
 
 // A phone's keyboard would cover the dial, so there the field never takes the focus by itself.
@@ -43,24 +44,26 @@ pub fn hold(text: Str) {
 
 pub fn hold_hint() {
   hold(hint.best_word(@pot) else return)
-  @saved.change(it => it.count_hint())
+  @saved.change(it => it.wheel.count_hint())
 }
 
 pub fn play() {
   held = copy @word
   @complaint = phrases.objection(@pot, held)
-  if @complaint is none and @saved.change(it => it.add(held)) { hold("") }
+  if @complaint is none and @saved.change(it => it.wheel.add(held)) { hold("") }
 }
 
-pub fn mend() { @saved.change(it => it.mend()) }
+pub fn mend() { @saved.change(it => it.wheel.mend()) }
 
-pub fn glaze_with(glaze: Glaze) { @saved.change(it => it.glaze = glaze) }
+pub fn glaze_with(glaze: Glaze) { @saved.change(it => it.wheel.glaze = glaze) }
 
 pub fn start(form: Form, is_by_eye: Bool) {
-  @saved.set(Recipe { form, is_by_eye })
+  @saved.change(it => it.start(form, is_by_eye))
   hold("")
 }
 
 pub fn start_again() { start(@recipe.form, @recipe.is_by_eye) }
+
+pub fn discard(number: Int) { @saved.change(it => it.discard(number)) }
 
 pub fn prefers_stillness() -> Bool { Window.matches_media("(prefers-reduced-motion: reduce)") }

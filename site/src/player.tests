@@ -44,6 +44,6 @@ pub const almost_a_vase =
 pub fn open_with(form: Str, text: Str) -> BrowserTab {
   tab = open_studio()
   words = json.encode(text.words().list().map(word => Text(word)))
-  tab.store(:local, "wheel", "\{\"form\": \"{form}\", \"words\": {words}}")
+  tab.store(:local, "studio", "\{\"wheel\": \{\"form\": \"{form}\", \"words\": {words}}}")
   tab
 }

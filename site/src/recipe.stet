@@ -1,5 +1,4 @@
 // What's saved of a pot. The pot itself is always built again from its words, by the rules.
-import json { Json }
 import ./forms { Form }
 import ./glazes { Glaze }
 import ./pot { Pot }
@@ -13,8 +12,6 @@ pub data Recipe {
   hints: List<Int> = [],
   mends: List<Int> = [],
 }
-
-Recipe is Json
 
 // Saved words may have been changed by hand, so this stops at the first that the rules refuse.
 pub fn Recipe.pot(self) -> Pot {

@@ -1,0 +1,51 @@
+// The player's finished pots, newest first.
+import icons { Icon }
+import widgets/dialog
+import ./ending { Stars }
+import ./game
+import ./grade { grade_of }
+import ./phrases
+import ./portrait { Portrait }
+import ./studio { Piece }
+
+pub view Shelf() {
+  <section class="shelf" aria-label="Your shelf" tabindex="-1">
+    <h2>"Your shelf"</h2>
+    if game.shelf.is_empty() {
+      <p class="muted">"A finished pot comes here when you start the next one."</p>
+    }
+    <ul>
+      for piece in game.shelf.reversed() { <ShelvedPot piece={piece}/> }
+    </ul>
+  </section>
+}
+
+view ShelvedPot(piece: Piece) {
+  live name = "{piece.recipe.glaze.title} {piece.recipe.form.name} no. {piece.number}"
+  live pot = piece.recipe.pot()
+
+  fn ask_to_discard() {
+    number = piece.number
+    if await dialog.confirm(
+      "Smash {@name.lower_ascii()}?",
+      detail: "It can’t be mended.",
+      accept: "Smash it",
+      is_destructive: true,
+    ) {
+      game.discard(number)
+    }
+  }
+
+  <li>
+    <Portrait class="picture" recipe={piece.recipe}/>
+    <h3>{@name}</h3>
+    <p><Stars count={grade_of(@pot).stars}/>{phrases.summary(piece.recipe)}</p>
+    <details><summary>"Its words"</summary>{phrases.inscription(@pot)}</details>
+    <div class="row">
+      <button class="ghost small" aria-label="Smash {@name}" on.click={await ask_to_discard()}>
+        <Icon name={icons.hammer}/>
+        "Smash"
+      </button>
+    </div>
+  </li>
+}

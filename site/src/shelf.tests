@@ -1,0 +1,50 @@
+import test_tabs { css }
+import ./player { almost_a_vase, open_studio, open_with, play, reading }
+
+with test_tabs
+
+const a_bowl = "leek salt honey fill broth spoon milk soup warm sip lentil"
+
+test "finished pots go on the shelf, newest first, and only the one that's smashed leaves it" {
+  set_time_limit(2m)
+  tab = open_with("bowl", a_bowl.upper_ascii())
+  tab.click("Honey")
+  tab.click("Shelve it and make another")
+  tab.double_click("Start")
+  play(tab, a_bowl)
+  tab.click("New pot")
+  tab.click("Start")
+  tab.reload()
+  expect reading(tab, ".shelf h3") == "Celadon bowl no. 2 | Honey bowl no. 1"
+  expect reading(tab, ".shelf li:last-child p") == "★★☆11 words, average lean 10.4, no hints"
+
+  tab.click("Smash Honey bowl no. 1")
+  tab.press("escape")
+  expect tab.count(css(".shelf li")) == 2
+  tab.click("Smash Honey bowl no. 1")
+  tab.click("Smash it")
+  expect reading(tab, ".shelf h3") == "Celadon bowl no. 2"
+}
+
+test "an unfinished or collapsed pot isn't shelved" {
+  tab = open_with("vase", each(almost_a_vase, "MAMMOTH"))
+  tab.click("New pot")
+  tab.click("Start")
+  expect tab.is_visible("A finished pot comes here when you start the next one.")
+}
+
+test "two tabs that both start a new pot shelve the finished one just once" {
+  first = open_with("bowl", a_bowl.upper_ascii())
+  second = open_studio()
+  for tab in [first, second] { tab.click("New pot") }
+  for tab in [first, second] { tab.click("Start") }
+  expect reading(first, ".shelf h3") == "Celadon bowl no. 1"
+}
+
+test "a save that can't be read gives a fresh pot" {
+  tab = open_studio()
+  tab.store(:local, "studio", "\{\"wheel\": 7")
+  tab.reload()
+  play(tab, "clay")
+  expect reading(tab, "#lean b") == "11.7"
+}
