@@ -1,5 +1,6 @@
 import icons { Icon }
 import widgets/dialog
+import widgets/toasts
 import ./bench { Bench }
 import ./dial { Dial }
 import ./ending { Collapse, Finish }
@@ -32,6 +33,7 @@ view Page() {
     </main>
     <Shelf/>
     <dialog.ConfirmDialog/>
+    <toasts.ToastList/>
     if @is_choosing { <NewPotDialog on.close={@is_choosing = false}/> }
   </div>
 }

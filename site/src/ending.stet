@@ -4,6 +4,7 @@ import ./game
 import ./glazes { Glaze }
 import ./grade { grade_of }
 import ./phrases
+import ./postcard { SavePicture }
 import ./surface { glazed }
 
 pub view Collapse() {
@@ -31,7 +32,7 @@ pub view Finish(on.another) {
   <section class="ending">
     <h2 tabindex="-1" autofocus>"{grade.title} {game.pot.form.name}"</h2>
     <p><Stars count={grade.stars}/><span id="outcome">{phrases.summary(game.recipe)}</span></p>
-    <p class="inscription">{phrases.inscription(game.pot)}</p>
+    <p class="inscription">{phrases.inscription(game.pot.coils)}</p>
     <div class="glazes" role="group" aria-label="Glaze">
       for glaze in Glaze.all {
         color = glazed(glaze).body
@@ -47,6 +48,7 @@ pub view Finish(on.another) {
     </div>
     <div class="row">
       <button class="primary" on.click={on.another()}>"Shelve it and make another"</button>
+      <SavePicture recipe={game.recipe} label="Save a picture"/>
     </div>
   </section>
 }

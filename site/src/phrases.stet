@@ -1,7 +1,7 @@
 // How the page puts the state of a pot into words.
 import ./grade { average_lean }
 import ./lean { Lean }
-import ./pot { Pot }
+import ./pot { Coil, Pot }
 import ./recipe { Recipe }
 import ./words
 
@@ -48,4 +48,4 @@ pub fn summary(recipe: Recipe) -> Text {
   parts.join(", ")
 }
 
-pub fn inscription(pot: Pot) -> Text { pot.coils.map(coil => coil.word.lower_ascii()).join(" · ") }
+pub fn inscription(coils: [Coil]) -> Text { coils.map(coil => coil.word.lower_ascii()).join(" · ") }

@@ -2,7 +2,7 @@
 
 ul {
   display: grid;
-  grid-template-columns: repeat(auto-fill, minmax(10.5rem, 1fr));
+  grid-template-columns: repeat(auto-fill, minmax(12rem, 1fr));
   gap: 1.5rem 0;
   margin: 0;
   padding: 0;

@@ -6,6 +6,7 @@ import ./game
 import ./grade { grade_of }
 import ./phrases
 import ./portrait { Portrait }
+import ./postcard { SavePicture }
 import ./studio { Piece }
 
 pub view Shelf() {
@@ -40,8 +41,14 @@ view ShelvedPot(piece: Piece) {
     <Portrait class="picture" recipe={piece.recipe}/>
     <h3>{@name}</h3>
     <p><Stars count={grade_of(@pot).stars}/>{phrases.summary(piece.recipe)}</p>
-    <details><summary>"Its words"</summary>{phrases.inscription(@pot)}</details>
+    <details><summary>"Its words"</summary>{phrases.inscription(@pot.coils)}</details>
     <div class="row">
+      <SavePicture
+        class="ghost small"
+        aria-label="Picture of {@name}"
+        recipe={piece.recipe}
+        label="Picture"
+      />
       <button class="ghost small" aria-label="Smash {@name}" on.click={await ask_to_discard()}>
         <Icon name={icons.hammer}/>
         "Smash"
