@@ -9,6 +9,7 @@ import ./new_pot { NewPotDialog }
 import ./readings { Readings }
 import ./room { Room }
 import ./shelf { Shelf }
+import ./sound
 
 view Page() {
   var is_choosing = false
@@ -19,6 +20,14 @@ view Page() {
         <h1>"Centering a Pot of Words"</h1>
         <p>"An M is a fat lump of clay. An I is barely a pinch. Keep the pot from leaning."</p>
       </hgroup>
+      <button
+        class="ghost icon"
+        aria-label="Sound"
+        aria-pressed={sound.is_on}
+        on.click={sound.toggle()}
+      >
+        <Icon name={if sound.is_on { icons.volume_2 } else { icons.volume_x }}/>
+      </button>
       <button on.click={@is_choosing = true}><Icon name={icons.amphora}/>"New pot"</button>
     </header>
     <main>

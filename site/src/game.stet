@@ -5,6 +5,7 @@ import ./glazes { Glaze }
 import ./hint
 import ./lean { Lean, position_count }
 import ./phrases
+import ./sound
 import ./studio { Studio }
 import ./words
 
@@ -50,7 +51,9 @@ pub fn hold_hint() {
 pub fn play() {
   held = copy @word
   @complaint = phrases.objection(@pot, held)
-  if @complaint is none and @saved.change(it => it.wheel.add(held)) { hold("") }
+  if @complaint is not none or not @saved.change(it => it.wheel.add(held)) { return }
+  hold("")
+  sound.play_word(held, @pot.stage())
 }
 
 pub fn mend() { @saved.change(it => it.wheel.mend()) }
