@@ -17,16 +17,46 @@ body { background: #1a1310 }
 .page { max-width: 84rem; margin: 0 auto; padding: 1rem 1.5rem 3rem; color: var(--cream); background: none }
 .page > header { display: flex; gap: 0.5rem; align-items: center; margin-bottom: 1rem }
 .page > header hgroup { flex: 1 }
+.page > header [aria-pressed]:not(:hover) { background: none; color: inherit }
 
 h1 { font-size: 1.75rem; font-weight: 500 }
 h2 { font: 500 1.4rem var(--serif) }
 
 main {
+  --dial: clamp(15rem, 100dvh - 29rem, 22rem);
   display: grid;
   grid-template:
     "room dial readings" auto
     "room bench bench" 1fr
-    / minmax(0, 1fr) 21rem 11rem;
+    / minmax(0, 1fr) var(--dial) calc(33rem - var(--dial));
   gap: 0.5rem 1.5rem;
-  min-height: clamp(36rem, 100dvh - 7.25rem, 54rem);
+}
+
+/* The completions are kept to one row, so that they never have to open over the dial. */
+.completions [role="listbox"] { grid-auto-flow: column; grid-auto-columns: max-content; overflow-x: auto }
+.completions [role="option"] { font: 600 0.95rem var(--serif); letter-spacing: 0.05em }
+
+/* On a narrow screen, the pot and the dial share the top, so both show while a word is chosen. */
+@media (max-width: 60rem) {
+  .page { max-width: 44rem; padding: 0.6rem 0.75rem 2rem }
+  .page > header { gap: 0.1rem; margin-bottom: 0.6rem }
+  h1 { font-size: clamp(1rem, 4.4vw, 1.6rem) }
+  hgroup p { font-size: 0.75rem }
+
+  main {
+    grid-template:
+      "room dial" auto
+      "readings readings" auto
+      "bench bench" auto
+      / minmax(0, 5fr) minmax(0, 7fr);
+    gap: 0.6rem 0.4rem;
+  }
+
+  /* A finished pot gets the whole width. */
+  main.finished { grid-template: "room" 24rem "bench" auto / minmax(0, 1fr) }
+  main.finished > :is(#dial, .readings) { display: none }
+}
+
+@media (max-width: 36rem) {
+  hgroup p { display: none }
 }

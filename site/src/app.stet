@@ -5,6 +5,7 @@ import ./bench { Bench }
 import ./dial { Dial }
 import ./ending { Collapse, Finish }
 import ./game
+import ./help { HelpDialog }
 import ./new_pot { NewPotDialog }
 import ./readings { Readings }
 import ./room { Room }
@@ -13,12 +14,15 @@ import ./sound
 
 view Page() {
   var is_choosing = false
+  var is_reading_help = false
 
   <div class="page dark">
     <header>
       <hgroup>
         <h1>"Centering a Pot of Words"</h1>
-        <p>"An M is a fat lump of clay. An I is barely a pinch. Keep the pot from leaning."</p>
+        <p>
+          "An M is a fat lump of clay. An I is barely a pinch. Coil words to the top, and keep the arrow inside the red circle."
+        </p>
       </hgroup>
       <button
         class="ghost icon"
@@ -28,9 +32,13 @@ view Page() {
       >
         <Icon name={if sound.is_on { icons.volume_2 } else { icons.volume_x }}/>
       </button>
+      <button class="ghost" aria-label="How to play" on.click={@is_reading_help = true}>
+        <Icon name={icons.circle_question_mark}/>
+        <span class="wide-only">"How to play"</span>
+      </button>
       <button on.click={@is_choosing = true}><Icon name={icons.amphora}/>"New pot"</button>
     </header>
-    <main>
+    <main class.finished={game.pot.stage() == :finished}>
       <Room/>
       <Dial/>
       <Readings/>
@@ -43,6 +51,7 @@ view Page() {
     <Shelf/>
     <dialog.ConfirmDialog/>
     <toasts.ToastList/>
+    if @is_reading_help { <HelpDialog on.close={@is_reading_help = false}/> }
     if @is_choosing { <NewPotDialog on.close={@is_choosing = false}/> }
   </div>
 }

@@ -1,5 +1,5 @@
-import test_tabs
-import ./player { open_studio }
+import test_tabs { css }
+import ./player { almost_a_vase, open_studio, open_with, play }
 
 with test_tabs
 
@@ -9,4 +9,27 @@ test "the sound stays off once it's turned off" {
   tab.click("Sound")
   tab.reload()
   expect tab.attribute("Sound", "aria-pressed") == "false"
+}
+
+test "reading the help keeps a half-typed word" {
+  tab = open_studio()
+  tab.type("Your word", "zzz")
+  tab.click("How to play")
+  expect tab.has_text(css("dialog"), "The list has 3,504 words")
+  tab.click("To the wheel")
+  expect tab.count(css("dialog")) == 0 and tab.value("Your word") == "zzz"
+}
+
+test "the page fits a phone, from the middle of a pot to its end" {
+  tab = open_with("vase", almost_a_vase)
+  tab.resize(each(320, 390, 980), 720)
+  expect not tab.overflows_horizontally(css("html"))
+  play(tab, "glaze")
+  expect tab.is_visible("A steady vase")
+  expect not tab.overflows_horizontally(css("html"))
+}
+
+test "random use never breaks the page" {
+  set_time_limit(3m)
+  open_studio().run_random_steps(60)
 }

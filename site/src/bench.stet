@@ -34,6 +34,7 @@ pub view Bench() {
         autocapitalize="characters"
         spellcheck="false"
         no_options=""
+        popup_class="completions"
         text={game.typed}
         options={@completions[..min(@completions.size, most_completions)]}
         on.input={game.hold(value)}

@@ -55,6 +55,15 @@ test "the start of a word offers its unused endings" {
   expect tab.value("Your word") == "TILL"
 }
 
+test "in a short window, the completions still open below the field" {
+  tab = open_studio()
+  tab.resize(1100, 540)
+  tab.type("Your word", "mo")
+  field = tab.bounding_box("Your word")
+  options = tab.bounding_boxes(role(:option))
+  expect options.size == 6 and options.all(option => option.y >= field.y + field.height)
+}
+
 test "the pot outlasts a reload, and two tabs work on the same one" {
   first = open_studio()
   second = open_studio()

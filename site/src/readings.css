@@ -6,3 +6,10 @@ dd { margin: 0; color: var(--muted-foreground); font-size: 0.85rem; white-space:
 b { color: var(--cream); font: 500 2rem/1.1 var(--serif); font-variant-numeric: lining-nums tabular-nums }
 progress { width: 100%; height: 0.35rem }
 p { min-height: 6em; font-size: 0.875rem; line-height: 1.45 }
+
+@media (max-width: 60rem) {
+  .readings { gap: 0.35rem }
+  dl { grid-template-columns: auto auto; justify-content: space-between }
+  b { font-size: 1.4rem }
+  p { min-height: 2.9em; margin: 0 }
+}

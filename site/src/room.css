@@ -1,6 +1,7 @@
 .room {
   grid-area: room;
   position: relative;
+  height: clamp(28rem, 100dvh - 6.75rem, 50rem);
   overflow: hidden;
   border-radius: 18px;
   background:
@@ -25,3 +26,8 @@
 .bottle, .jar { right: 0 }
 .vase, .bottle { bottom: 68% }
 .bowl, .jar { bottom: 42% }
+
+@media (max-width: 60rem) {
+  .room { height: auto; border-radius: var(--radius) }
+  .ledge { display: none }
+}

@@ -33,16 +33,16 @@
 
 .key {
   display: flex;
-  flex-wrap: wrap;
+  container-type: inline-size;
   justify-content: space-between;
-  gap: 0.4rem 0.6rem;
+  gap: 0;
   margin: 0;
   padding-top: 0.6rem;
   border-top: 1px solid var(--line);
 }
 
 .key div { display: grid; grid-template: 1.9rem auto / auto; place-items: center; gap: 0.1rem }
-.key dd { margin: 0; font: 600 0.85rem var(--serif); letter-spacing: 0.08em }
+.key dd { margin: 0; font: 600 min(0.85rem, 2.9cqw) var(--serif); letter-spacing: 0.06em }
 
 .key dt {
   display: grid;
