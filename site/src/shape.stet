@@ -44,8 +44,10 @@ fn profile(form: Form) -> List<F64> {
 
 pub fn full_height(form: Form) -> F64 { (F64(form.turns) + 1.5) * pitch }
 
+const profiles = Form.all.map(profile)
+
 pub fn radius_at(form: Form, height: F64) -> F64 {
-  radii = profile(form)
+  radii = profiles[Int(form)]
   along_curve(radii, height / full_height(form) * F64(radii.size - 1))
 }
 

@@ -5,7 +5,7 @@ import ./game
 import ./motion
 import ./shape { Pose, resting_pose }
 import ./surface { surface_of }
-import ./wheel_picture { Scene, draw_scene }
+import ./wheel_picture { Scene, draw_scene, scene_height, scene_width }
 
 const radians_a_pixel = 0.008
 
@@ -20,7 +20,7 @@ pub view Wheel() {
     loop {
       surface = surface_of(game.recipe, @pose.fired)
       scene = Scene { pot: game.pot, pose: @pose, surface, held: game.held_letters }
-      if drawn != scene { draw_scene(pen, scene) }
+      if fit_to_screen(canvas) or drawn != scene { draw_scene(pen, scene) }
       drawn = scene
       now = await Window.next_frame()
 
@@ -37,8 +37,6 @@ pub view Wheel() {
 
   <canvas
     id="wheel"
-    width="1200"
-    height="1440"
     role="img"
     aria-label="A {game.pot.form.name} of {game.pot.coils.size.with_noun("word", "words")} on a potter’s wheel"
     on.mount={await animate(element)}
@@ -49,4 +47,17 @@ pub view Wheel() {
     on.pointerup={_ = @pointers.lift(event)}
     on.pointercancel={@pointers.cancel(event)}
   ></canvas>
+}
+
+// Painting is most of a frame's cost, so the canvas gets no more pixels than it shows. Returns true
+// if its size changed, which wipes it.
+fn fit_to_screen(canvas: HTMLCanvasElement) -> Bool {
+  fit = min(F64(canvas.client_width) / scene_width, F64(canvas.client_height) / scene_height)
+  scale = fit * min(window.device_pixel_ratio, 2.0)
+  width = (scene_width * scale).to_int_clamped(1, 4000)
+  height = (scene_height * scale).to_int_clamped(1, 4000)
+  if canvas.width == width and canvas.height == height { return false }
+  canvas.width = width
+  canvas.height = height
+  true
 }

@@ -8,7 +8,8 @@ import ./pot_picture { draw_pot }
 import ./shape { Pose, Rope, full_height, girth_of, radius_at, tilt }
 import ./surface { Surface }
 
-const scene_width = 600.0
+pub const scene_width = 600.0
+pub const scene_height = 720.0
 const wheel_level = 610.0
 const head_radius = 205.0
 const head_thickness = 24.0
@@ -27,9 +28,8 @@ pub fn draw_scene(pen: CanvasRenderingContext2D, scene: Scene) {
   zoom = min(520.0 / full_height(pot.form), 1.15)
   pen.scale(zoom, zoom)
   if pot.stage() == :growing { draw_outline(pen, pot) }
-  draw_held(pen, pot, pose, held, is_near: false)
   draw_pot(pen, pot, pose, surface)
-  draw_held(pen, pot, pose, held, is_near: true)
+  draw_held(pen, pot, pose, held)
 }
 
 fn draw_wheel(pen: CanvasRenderingContext2D, spin: F64) {
@@ -105,12 +105,12 @@ fn draw_outline(pen: CanvasRenderingContext2D, pot: Pot) {
 }
 
 // The word that the player is trying floats where it would be laid.
-fn draw_held(pen: CanvasRenderingContext2D, pot: Pot, pose: Pose, held: Str, is_near: Bool) {
+fn draw_held(pen: CanvasRenderingContext2D, pot: Pot, pose: Pose, held: Str) {
   if held.is_empty() { return }
   rope = Rope(pot)
   for offset, letter in held.bytes {
     place = F64(pot.clay.letters.size + offset) + 0.5
-    if (pose.angle_at(place).sin() > 0.0) != is_near { continue }
+    is_near = pose.angle_at(place).sin() >= 0.0
     at = rope.point_at(place, pose)
     radius = girth_of(letter) * 0.9 - 2.0
     disc(pen, at, radius, if is_near { "#f7c9a0e6" } else { "#b98d68cc" })
