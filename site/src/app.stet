@@ -21,7 +21,8 @@ view Page() {
       <hgroup>
         <h1>"Centering a Pot of Words"</h1>
         <p>
-          "An M is a fat lump of clay. An I is barely a pinch. Coil words to the top, and keep the arrow inside the red circle."
+          "An M is a fat lump of clay. An I is barely a pinch. "
+          "Coil words to the top, and keep the arrow inside the red circle."
         </p>
       </hgroup>
       <button

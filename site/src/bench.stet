@@ -10,6 +10,8 @@ const most_completions = 6
 pub view Bench() {
   live completions =
     words.starting_with(game.word).filter(word => word != game.word and not game.pot.has_used(word))
+  live is_dead_end =
+    game.pot.has_used(game.word) or (not game.word.is_empty() and @completions.is_empty())
   live would_topple = game.forecast is some(lean) and lean.passes(game.pot.form.limit)
 
   <section class="bench" aria-label="The next word">
@@ -20,6 +22,8 @@ pub view Bench() {
         {phrases.forecast(game.pot, game.word, lean)}
       } else if game.is_playable {
         "{game.word} is in the list. The rest is up to your eye."
+      } else if @is_dead_end and phrases.objection(game.pot, game.word) is some(objection) {
+        <span class="muted">{objection}</span>
       } else {
         <span class="muted">"Type a word to see where its weight would land."</span>
       }

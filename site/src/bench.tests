@@ -46,6 +46,24 @@ test "a mistake is explained, and places no clay" {
   }
 }
 
+test "typing says when a word leads nowhere, before it's entered" {
+  tab = open_studio()
+  play(tab, "clay")
+  tab.type("Your word", "whee")
+  expect reading(tab, "#verdict") == "Type a word to see where its weight would land."
+  tab.type("Your word", "wheez")
+  expect reading(tab, "#verdict") == "WHEEZ isn’t in the word list."
+  tab.type("Your word", "clay")
+  expect reading(tab, "#verdict") == "CLAY is already in this pot."
+}
+
+test "the game goes on when nothing can be saved" {
+  tab = open_studio()
+  tab.set_storage_full(true)
+  play(tab, "clay kiln")
+  expect reading(tab, "#lean b") == "10.4"
+}
+
 test "the start of a word offers its unused endings" {
   tab = open_studio()
   play(tab, "tilt")

@@ -13,6 +13,7 @@ test "passing the limit collapses the pot, and a mend takes off just the last wo
   expect tab.is_visible("The vase has collapsed")
 
   tab.click("Mend it")
+  expect tab.is_focused("Your word")
   expect reading(tab, "#lean b") == "11.7" and reading(tab, "#height") == "4 of 120 letters"
   play(tab, "kiln wheel")
   expect reading(tab, "#lean b") == "8.3"

@@ -43,6 +43,10 @@ pub fn hold(text: Str) {
   @complaint = none
 }
 
+pub fn invite_typing() {
+  if not @has_touch_screen { Window.focus("word") }
+}
+
 pub fn hold_hint() {
   hold(hint.best_word(@pot) else return)
   @saved.change(it => it.wheel.count_hint())

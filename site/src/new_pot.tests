@@ -9,6 +9,7 @@ test "each form has its own height and limit" {
     tab.click("New pot")
     tab.click(role(:radio, title))
     tab.click("Start")
+    expect tab.is_focused("Your word")
     expect reading(tab, "#height") == "0 of {letters} letters"
     expect reading(tab, "#lean") == "0.0 of {limit} allowed"
   }

@@ -12,6 +12,7 @@ const radians_a_pixel = 0.008
 pub view Wheel() {
   var pose = resting_pose(game.pot)
   var pointers = gestures.Pointers.new()
+  live word_count = game.pot.coils.size.with_noun("word", "words")
 
   fn animate(canvas: HTMLCanvasElement) {
     pen = canvas.get_context("2d") else return
@@ -38,7 +39,7 @@ pub view Wheel() {
   <canvas
     id="wheel"
     role="img"
-    aria-label="A {game.pot.form.name} of {game.pot.coils.size.with_noun("word", "words")} on a potter’s wheel"
+    aria-label="A {game.pot.form.name} of {@word_count} on a potter’s wheel"
     on.mount={await animate(element)}
     on.pointerdown={@pointers.press(event)}
     on.pointermove={
