@@ -1,4 +1,4 @@
-import test_tabs { BrowserTab, TestColor, css, wait }
+import test_tabs { BrowserTab, TestColor, css, role, wait }
 import ./player { open_studio, play }
 
 with test_tabs
@@ -51,4 +51,15 @@ test "held letters land after the last word, and heavy ones are fatter" {
     position => color_toward(tab, F64(position), 134.0 - 19.0) == fresh_clay
   )
   expect fat_lumps == [5, 7]
+}
+
+test "by eye, the dial shows the letters but no forecast" {
+  tab = open_studio()
+  tab.click("New pot")
+  tab.click(role(:switch))
+  tab.click("Start")
+  tab.type("Your word", "clay")
+  wait(1s)
+  expect color_toward(tab, 3.0, 134.0 - 12.0) == fresh_clay
+  expect color_toward(tab, 2.51, 11.711 / 15.0 * 82.0) != green
 }

@@ -1,5 +1,5 @@
 import test_tabs { BrowserTab, TestColor, css, wait }
-import ./player { open_studio, play, scene_colors }
+import ./player { almost_a_vase, open_studio, open_with, play, scene_colors }
 
 with test_tabs
 
@@ -43,3 +43,39 @@ test "the wheel spins, but for those who prefer stillness it only turns when it'
   wait(1s)
   expect wall(tab) != still
 }
+
+test "a collapsed pot slumps, and stands again when it's mended" {
+  tab = open_with("vase", "{almost_a_vase} MAMMOTH")
+  wait(1s)
+  expect has_clay_at(tab, 500) and not has_clay_at(tab, 250)
+  tab.click("Mend it")
+  wait(1s)
+  expect has_clay_at(tab, 250)
+}
+
+// A line of points across the first turn, where its third and fourth letters meet.
+fn first_turn(tab: BrowserTab) -> List<TestColor> {
+  wait(1s)
+  scene_colors(tab, List.filled_by(24, step => 250 + 3 * step), [574])
+}
+
+test "the pot shows its own letters" {
+  set_time_limit(2m)
+
+  // D and N weigh the same, so only the lettering tells these pots apart.
+  tab = open_with("bowl", "LEAD")
+  with_d = first_turn(tab)
+  expect first_turn(open_with("bowl", "LEAD")) == with_d
+  expect first_turn(open_with("bowl", "LEAN")) != with_d
+}
+
+test "a mend leaves a seam of gold" {
+  set_time_limit(2m)
+  tab = open_with("vase", "LIP MAMMOTH")
+  expect not first_turn(tab).any(is_gold)
+  tab.click("Mend it")
+  play(tab, "lift")
+  expect first_turn(tab).any(is_gold)
+}
+
+fn is_gold(color: TestColor) -> Bool { color.r > 220 and color.g > 170 and color.b < 120 }
