@@ -51,6 +51,9 @@ test "held letters land after the last word, and heavy ones are fatter" {
     position => color_toward(tab, F64(position), 134.0 - 19.0) == fresh_clay
   )
   expect fat_lumps == [5, 7]
+
+  // The mark for the start stands between the last letter and the next.
+  expect color_toward(tab, 4.55, 134.0) == fresh_clay
 }
 
 test "by eye, the dial shows the letters but no forecast" {

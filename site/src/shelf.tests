@@ -1,9 +1,16 @@
-import test_tabs { css }
+import test_tabs { BrowserTab, css }
 import ./player { almost_a_vase, open_studio, open_with, play, reading }
 
 with test_tabs
 
 const a_bowl = "leek salt honey fill broth spoon milk soup warm sip lentil"
+
+fn is_honey(tab: BrowserTab, piece: Str) -> Bool {
+  picture = css("{piece} canvas")
+  box = tab.bounding_box(picture)
+  color = tab.color_at(picture, box.width * 0.5, box.height * 0.78)
+  color.a == 255 and color.r > color.g > color.b
+}
 
 test "finished pots go on the shelf, newest first, and only the one that's smashed leaves it" {
   set_time_limit(2m)
@@ -17,6 +24,7 @@ test "finished pots go on the shelf, newest first, and only the one that's smash
   tab.reload()
   expect reading(tab, ".shelf h3") == "Celadon bowl no. 2 | Honey bowl no. 1"
   expect reading(tab, ".shelf li:last-child p") == "★★☆11 words, average lean 10.4, no hints"
+  expect is_honey(tab, ".shelf li:last-child") and not is_honey(tab, ".shelf li:first-child")
 
   tab.click("Smash Honey bowl no. 1")
   tab.press("escape")

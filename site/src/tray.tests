@@ -33,6 +33,15 @@ test "the hint is the word that leaves the smallest lean, and Enter plays it" {
   expect reading(tab, "#lean b") == "0.8"
 }
 
+test "the lumps under a word in the tray are sized by its letters' weights" {
+  tab = open_studio()
+  word = tab.attribute(css(".tray button:last-child"), "aria-label") else panic("no words")
+  for index, letter in word.bytes {
+    style = tab.attribute(css(".tray button:last-child span:nth-child({index + 1})"), "style")
+    expect style == "--weight: {plain_lean([letter]).to_fixed(0)};"
+  }
+}
+
 test "the key gives every letter's weight" {
   tab = open_studio()
   expect reading(tab, ".key dt") == "1 | 2 | 3 | 4 | 5 | 6 | 7 | 8 | 9"
