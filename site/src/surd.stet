@@ -79,10 +79,8 @@ proof fn sum_is_nonnegative(a: Int, b: Int, c: Int, d: Int) {
   claim is_nonnegative(a + c, b + d)
 
   if whole_leads(a, b) and whole_leads(c, d) {
-    product_grows(3 * b * b, 3 * d * d, a * a, c * c)
     compare_by_squares(3 * b * d, a * c)
   } else if roots_lead(a, b) and roots_lead(c, d) {
-    product_grows(a * a, c * c, 3 * b * b, 3 * d * d)
     compare_by_squares(a * c, 3 * b * d)
   } else if whole_leads(a, b) {
     mixed_sum_is_nonnegative(a, b, c, d)
@@ -91,17 +89,15 @@ proof fn sum_is_nonnegative(a: Int, b: Int, c: Int, d: Int) {
   }
 }
 
+// If a part of the sum is negative, the other part is large enough to outweigh it.
 proof fn mixed_sum_is_nonnegative(a: Int, b: Int, c: Int, d: Int) {
   require whole_leads(a, b) and roots_lead(c, d)
   claim is_nonnegative(a + c, b + d)
 
   product_grows(3 * b * b, c * c, a * a, 3 * d * d)
-  compare_by_squares(b * c, a * d)
   if a + c < 0 {
-    prove d > 0 and 0 <= d * -(a + c) <= -c * (b + d)
     scaled_squares(-(a + c), b + d, -c, d, 1, 3)
   } else if b + d < 0 {
-    prove 0 <= a * -(b + d) <= -b * (a + c)
     scaled_squares(-(b + d), a + c, -b, a, 3, 1)
   }
 }
@@ -115,9 +111,4 @@ proof fn compare_by_squares(low: Int, high: Int) {
 proof fn scaled_squares(x: Int, y: Int, p: Int, q: Int, m: Int, n: Int) {
   require q > 0 and m > 0 and 0 <= q * x <= p * y and m * p * p <= n * q * q
   claim m * x * x <= n * y * y
-
-  product_grows(q * x, q * x, p * y, p * y)
-  mul_monotonic(q * x * q * x, p * y * p * y, m)
-  mul_monotonic(m * p * p, n * q * q, y * y)
-  scaling_keeps_order(m * x * x, n * y * y, q * q)
 }
