@@ -35,7 +35,7 @@ pub fn resting_pose(pot: Pot) -> Pose {
 // The radius at even steps from the foot to the lip.
 fn profile(form: Form) -> List<F64> {
   match form {
-    :bowl => [74.0, 122.0, 154.0, 172.0, 180.0]
+    :bowl => [74.0, 112.0, 136.0, 149.0, 154.0]
     :jar => [84.0, 124.0, 143.0, 140.0, 114.0, 86.0, 92.0]
     :vase => [64.0, 86.0, 112.0, 122.0, 112.0, 84.0, 62.0, 62.0, 82.0]
     :bottle => [84.0, 122.0, 146.0, 150.0, 132.0, 96.0, 66.0, 56.0, 54.0, 56.0, 72.0]
