@@ -1,5 +1,5 @@
 // A pot, and the rules for adding a word to it.
-import ./clay { Clay }
+import ./clay { Clay, is_lean_of }
 import ./forms { Form }
 import ./lean { Lean }
 import ./words
@@ -16,7 +16,9 @@ pub type Pot {
   pub readonly clay: Clay = Clay(),
 }
   // Each word begins where the last one ended, and there's no other clay.
-  claim @clay.letters == @coils.flat_map(coil => coil.word.bytes)
+  claim @clay.letters == letters_of(@coils)
+  // Each word's lean comes from all the clay up to its end.
+  claim every index, coil in @coils { is_lean_of(coil.lean, letters_of(@coils[..index + 1])) }
   claim @clay.lean == (@coils.last()?.lean else Lean {})
   // Every word is from the list, and none is used twice.
   claim every coil in @coils { words.is_listed(coil.word) }
@@ -25,8 +27,14 @@ pub type Pot {
   }
   // Nothing is ever built on clay that has passed the limit.
   claim every index in 0..@coils.size - 1 { not @coils[index].lean.passes(@form.limit) }
+  // Nor on clay that has reached the top.
+  claim every index in 0..@coils.size { letters_of(@coils[..index]).size < 12 * @form.turns }
+
+pub spec fn letters_of(coils: [Coil]) -> [u8] { coils.flat_map(coil => coil.word.bytes) }
 
 pub fn Pot.new(form: Form) -> Pot { Pot { form } }
+
+pub fn Pot.words(self) -> List<Text> { @coils.map(coil => coil.word) }
 
 pub fn Pot.stage(self) -> Stage {
   claim (result == :collapsed) == @clay.lean.passes(@form.limit)
@@ -44,6 +52,13 @@ pub fn Pot.has_used(self, word: Str) -> Bool { @coils.any(coil => coil.word == w
 
 // Why the word can't come next, if it can't. A word that would topple the pot is allowed.
 pub fn Pot.refusal(self, word: Str) -> Refusal? {
+  claim match result {
+    some(:pot_is_over) => @stage() != :growing
+    some(:not_listed) => not words.all.has(word)
+    some(:already_used) => @words().has(word)
+    none => @stage() == :growing and words.all.has(word) and not @words().has(word)
+  }
+
   if @stage() != :growing { return :pot_is_over }
   if not words.is_listed(word) { return :not_listed }
   if @has_used(word) { return :already_used }
@@ -61,4 +76,33 @@ pub fn Pot.add(edit self, word: Str) {
   if @refusal(word) is some(refusal) { fail refusal }
   @clay.add(word)
   @coils.push(Coil { word, lean: @clay.lean })
+}
+
+// A pot that's built again from the first words of another is just as that one was then, and so it
+// takes that one's next word.
+pub proof fn builds_again(again: Pot, first: Pot) {
+  spec count = again.coils.size
+
+  require again.form == first.form and count <= first.coils.size
+  require every index in 0..count { again.coils[index].word == first.coils[index].word }
+
+  claim again.coils == first.coils[..count]
+  claim if count < first.coils.size {
+    again.stage() == :growing and again.refusal(first.coils[count].word) is none
+  }
+
+  words_decide_coils(again, first, count)
+}
+
+proof fn words_decide_coils(one: Pot, other: Pot, count: Size) {
+  require count <= one.coils.size and count <= other.coils.size
+  require every index in 0..count { one.coils[index].word == other.coils[index].word }
+  claim one.coils[..count] == other.coils[..count]
+
+  if count == 0 { return }
+  words_decide_coils(one, other, count - 1)
+  prove one.coils[..count] == one.coils[..count - 1] + [one.coils[count - 1]]
+  prove other.coils[..count] == other.coils[..count - 1] + [other.coils[count - 1]]
+  prove letters_of(one.coils[..count]) == letters_of(other.coils[..count])
+  prove one.coils[count - 1] == other.coils[count - 1]
 }

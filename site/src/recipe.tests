@@ -16,3 +16,16 @@ test "only a collapsed pot can be mended, so mending twice takes off one word" {
   recipe.mend()
   expect recipe.words == ["CLAY"] and recipe.mends == [4]
 }
+
+test "saved words stop counting at a collapse, and a mend doesn't bring them back" {
+  var recipe = Recipe { words: ["CLAY", "WHEEL", "KILN"] }
+  expect recipe.pot().words() == ["CLAY", "WHEEL"] and not recipe.add("TILT")
+  recipe.mend()
+  expect recipe.words == ["CLAY"]
+}
+
+test "a pot that its first word topples is mended to a bare wheel" {
+  var recipe = Recipe { words: ["MAMMOTH"] }
+  recipe.mend()
+  expect recipe.pot() == Pot(:vase) and recipe.mends == [0]
+}
