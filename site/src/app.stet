@@ -11,6 +11,10 @@ import ./readings { Readings }
 import ./room { Room }
 import ./shelf { Shelf }
 import ./sound
+import ./studio { Studio }
+
+// Only the shelf, which asks first, can smash a pot.
+claim never uses Studio.discard except [Shelf]
 
 view Page() {
   var is_choosing = false

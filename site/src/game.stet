@@ -9,7 +9,7 @@ import ./sound
 import ./studio { Studio }
 import ./words
 
-live saved = storage.slot("studio", Studio {})
+live saved = storage.slot("studio", Studio())
 
 pub live recipe = @saved.value.wheel
 pub live shelf = @saved.value.shelf

@@ -49,10 +49,31 @@ test "two tabs that both start a new pot shelve the finished one just once" {
   expect reading(first, ".shelf h3") == "Celadon bowl no. 1"
 }
 
-test "a save that can't be read gives a fresh pot" {
+test "a yes to smashing a pot that has already gone doesn't smash the next one" {
+  set_time_limit(2m)
+  first = open_with("bowl", a_bowl.upper_ascii())
+  first.click("New pot")
+  first.click("Start")
+  second = open_studio()
+  for tab in [first, second] { tab.click("Smash Celadon bowl no. 1") }
+  first.click("Smash it")
+  play(first, a_bowl)
+  first.click("New pot")
+  first.click("Start")
+  second.click("Smash it")
+  expect reading(first, ".shelf h3") == "Celadon bowl no. 2"
+  expect reading(second, ".shelf h3") == "Celadon bowl no. 2"
+}
+
+test "a save that can't be read gives a fresh pot, and is put aside" {
+  save = each(
+    `{"wheel": 7`,
+    `{"shelf": [{"number": 1, "recipe": {}}, {"number": 1, "recipe": {}}], "shelved_count": 1}`,
+  )
   tab = open_studio()
-  tab.store(:local, "studio", "\{\"wheel\": 7")
+  tab.store(:local, "studio", save)
   tab.reload()
   play(tab, "clay")
   expect reading(tab, "#lean b") == "11.7"
+  expect tab.stored(:local, "studio.unread") == save
 }

@@ -6,8 +6,21 @@ import ./recipe { Recipe }
 // Pots are numbered in the order that they were shelved.
 pub data Piece { key number: Int, recipe: Recipe }
 
-pub data Studio { wheel: Recipe = Recipe {}, shelf: List<Piece> = [], shelved_count: Int = 0 }
-Studio is Json
+// Other files can't write the shelf, so it only changes by the methods here.
+pub type Studio {
+  pub wheel: Recipe = Recipe {},
+  pub readonly shelf: List<Piece> = [],
+  pub readonly shelved_count: Int = 0,
+}
+  // The numbers rise, so no two pots share one, and the next number is a new one.
+  claim every index in 1..@shelf.size { @shelf[index - 1].number < @shelf[index].number }
+  claim every piece in @shelf { piece.number <= @shelved_count }
+  // Only a smash takes a pot off the shelf, or changes one that's there.
+  claim every method except [discard] { @shelf.starts_with(old @shelf) }
+
+pub Studio is Json
+
+pub fn Studio.new() -> Studio { Studio {} }
 
 pub fn Studio.start(edit self, form: Form, is_by_eye: Bool) {
   // Starting a pot never loses a finished one, and never shelves any other.
@@ -17,7 +30,12 @@ pub fn Studio.start(edit self, form: Form, is_by_eye: Bool) {
     @shelf == old @shelf
   }
 
-  claim @wheel.words.is_empty() and @wheel.form == form
+  // A smashed pot's number isn't given out again, since another tab may still be asking about it.
+  claim @shelved_count == old @shelved_count + (@shelf.size - (old @shelf).size)
+
+  // Nothing of the last pot is carried over.
+  claim @wheel.form == form and @wheel.is_by_eye == is_by_eye and @wheel.glaze == :celadon
+  claim @wheel.words.is_empty() and @wheel.hints.is_empty() and @wheel.mends.is_empty()
 
   if @wheel.pot().stage() == :finished {
     @shelved_count += 1
@@ -27,4 +45,27 @@ pub fn Studio.start(edit self, form: Form, is_by_eye: Bool) {
   @wheel = Recipe { form, is_by_eye }
 }
 
-pub fn Studio.discard(edit self, number: Int) { @shelf.retain(piece => piece.number != number) }
+pub fn Studio.discard(edit self, number: Int) {
+  claim @shelf == (old @shelf).filter(piece => piece.number != number)
+  claim @wheel == old @wheel and @shelved_count == old @shelved_count
+
+  // Smashing one pot never smashes two.
+  claim @shelf.size >= (old @shelf).size - 1
+
+  proof taking_one_number_out(@shelf, number)
+  @shelf.retain(piece => piece.number != number)
+}
+
+proof fn taking_one_number_out(shelf: [Piece], number: Int) {
+  require every index in 1..shelf.size { shelf[index - 1].number < shelf[index].number }
+
+  spec others = shelf.filter(piece => piece.number != number)
+  claim others.size >= shelf.size - 1
+  claim every index in 1..others.size { others[index - 1].number < others[index].number }
+  claim if shelf.last() is some(last) and last.number < number { others.size == shelf.size }
+  claim if shelf.last() is some(last) {
+    every piece in others { piece.number <= last.number }
+  }
+
+  if not shelf.is_empty() { taking_one_number_out(shelf[..shelf.size - 1], number) }
+}
