@@ -36,3 +36,9 @@ test "the lean matches trigonometry, however the letters are split" (words: List
   expect (clay.lean.size() * clay.lean.angle().cos() - x).abs() < 0.0001
   expect (clay.lean.size() * clay.lean.angle().sin() - y).abs() < 0.0001
 }
+
+test "the position that's named is the nearest one to the lean" (letters: List<u8>) {
+  lean = clay_of(letters.map(byte => 'A' + byte % 26).utf8_lossy()).lean
+  toward = lean.toward() else return
+  expect (lean.angle() - F64(toward) * tau / 12.0).cos() >= (tau / 24.0).cos() - 0.000001
+}

@@ -8,6 +8,8 @@ const helpful_count = 3
 
 // Most are drawn blindly, but a few always leave the pot within half its limit, if any word can.
 pub fn deal(pot: Pot, seed: Int) -> List<Text> {
+  claim every word in result { words.all.has(word) and not pot.has_used(word) }
+
   var rng = random.stream(seed, pot.coils.size)
   var deck = words.all.filter(word => not pot.has_used(word))
   rng.shuffle(edit deck)

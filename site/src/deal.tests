@@ -1,3 +1,5 @@
+import ./examples { example }
+import ./forms { Form }
 import ./helpers { plain_lean, pot_of }
 
 test "a hand has twelve playable words, and at least three that help" {
@@ -6,4 +8,20 @@ test "a hand has twelve playable words, and at least three that help" {
   expect Set.of(hand).size == 12 and hand.size == 12
   expect hand.all(word => pot.refusal(word) is none)
   expect hand.count(word => plain_lean(pot.clay.letters + word.bytes) < 7.5) >= 3
+}
+
+test "at every height of every form, a hand has three words that help, or all that there are" {
+  form = each(Form.bowl, :jar, :vase, :bottle)
+  var pot = Pot(form)
+  for seed, next in example(form).words {
+    hand = deal(pot, seed)
+    expect Set.of(hand).size == 12 and hand.size == 12
+    helpful = words.all.filter(word => not pot.has_used(word) and is_helpful(pot, word))
+    expect hand.count(word => helpful.has(word)) >= min(helpful.size, 3)
+    pot.add(next)
+  }
+}
+
+fn is_helpful(pot: Pot, word: Str) -> Bool {
+  not pot.clay.lean_with(word).passes(pot.form.limit / 2)
 }

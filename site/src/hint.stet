@@ -13,6 +13,15 @@ pub fn best_word(pot: Pot, list: [Text] = words.all) -> Text? {
     }
   }
 
+  // No word before it in the list does as well.
+  claim if result is some(best) {
+    every index, word in list {
+      pot.has_used(word)
+        or list[..index + 1].has(best)
+        or not pot.clay.lean_with(word).is_at_most(pot.clay.lean_with(best))
+    }
+  }
+
   unused = list.filter(word => not pot.has_used(word))
   index = try surd.find_smallest(unused.map(word => pot.clay.lean_with(word).squared()))
   unused[index]

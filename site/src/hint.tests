@@ -26,3 +26,16 @@ test "following the hints finishes every form" (form: Form) {
   while pot.stage() == :growing { pot.add(best_word(pot) else panic("there are words left")) }
   expect pot.stage() == :finished
 }
+
+test "the hint is the first of the best words, in any game" (form: Form, picks: List<u16>) {
+  var pot = Pot(form)
+  for pick in picks {
+    _ = pot.add(words.all[Int(pick) * 37 % words.all.size]) catch _ { continue }
+  }
+
+  unused = words.all.filter(word => not pot.words().has(word))
+  leans = unused.map(word => plain_lean(pot.clay.letters + word.bytes))
+  smallest = leans.min() else panic("there are words left")
+  first = leans.find_where(lean => lean < smallest + 0.000000001) else panic("one is the smallest")
+  expect best_word(pot) == unused[first]
+}

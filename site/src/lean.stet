@@ -45,7 +45,14 @@ pub fn Lean.plus(self, other: Lean, times: Int) -> Lean {
 }
 
 // The square of the lean's size, in quarters.
-pub fn Lean.squared(self) -> Surd { @x.times(@x).plus(@y.times(@y)) }
+pub fn Lean.squared(self) -> Surd {
+  // This is x² + y², since (a + b√3)² is a² + 3b² + 2ab√3.
+  claim result.whole
+    == @x.whole * @x.whole + @y.whole * @y.whole + 3 * (@x.roots * @x.roots + @y.roots * @y.roots)
+  claim result.roots == 2 * (@x.whole * @x.roots + @y.whole * @y.roots)
+
+  @x.times(@x).plus(@y.times(@y))
+}
 
 pub fn Lean.is_at_most(self, other: Lean) -> Bool { @squared().is_at_most(other.squared()) }
 

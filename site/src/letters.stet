@@ -19,6 +19,11 @@ pub table weight(letter: u8) -> Weight {
 
 claim every letter: u8 { weight('I') <= weight(letter) <= weight('M') }
 
+// The weights are fixed, since saved pots are rebuilt by them. These are the weights from A to Z.
+claim every index in 0..26 {
+  weight('A' + u8(index)) == "57464376125296647653548535"[index] - '0'
+}
+
 pub fn letters_weighing(wanted: Weight) -> List<u8> {
   "ABCDEFGHIJKLMNOPQRSTUVWXYZ".bytes.filter(letter => weight(letter) == wanted)
 }

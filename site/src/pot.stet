@@ -34,7 +34,11 @@ pub spec fn letters_of(coils: [Coil]) -> [u8] { coils.flat_map(coil => coil.word
 
 pub fn Pot.new(form: Form) -> Pot { Pot { form } }
 
-pub fn Pot.words(self) -> List<Text> { @coils.map(coil => coil.word) }
+pub fn Pot.words(self) -> List<Text> {
+  claim result.size == @coils.size and every index, coil in @coils { result[index] == coil.word }
+
+  @coils.map(coil => coil.word)
+}
 
 pub fn Pot.stage(self) -> Stage {
   claim (result == :collapsed) == @clay.lean.passes(@form.limit)
@@ -48,7 +52,11 @@ pub fn Pot.stage(self) -> Stage {
   if @clay.letters.size >= @form.letters_needed() { :finished } else { :growing }
 }
 
-pub fn Pot.has_used(self, word: Str) -> Bool { @coils.any(coil => coil.word == word) }
+pub fn Pot.has_used(self, word: Str) -> Bool {
+  claim result == @words().has(word)
+
+  @coils.any(coil => coil.word == word)
+}
 
 // Why the word can't come next, if it can't. A word that would topple the pot is allowed.
 pub fn Pot.refusal(self, word: Str) -> Refusal? {

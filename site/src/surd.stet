@@ -39,15 +39,26 @@ pub fn find_smallest(numbers: [Surd]) -> Size? {
     at < numbers.size and every number in numbers { numbers[at].is_at_most(number) }
   }
 
+  claim if result is some(at) {
+    every earlier in 0..at { not numbers[earlier].is_at_most(numbers[at]) }
+  }
+
   if numbers.is_empty() { return none }
   var best: Size = 0
   for index, number in numbers {
     invariant best < numbers.size
     invariant every earlier in 0..index { numbers[best].is_at_most(numbers[earlier]) }
+    invariant every earlier in 0..best { not numbers[earlier].is_at_most(numbers[best]) }
 
     if numbers[best].is_at_most(number) { continue }
     prove every earlier in 0..index { number.is_at_most(numbers[earlier]) } by {
       order_is_transitive(number, numbers[best], numbers[earlier])
+    }
+
+    prove every earlier in 0..index { not numbers[earlier].is_at_most(number) } by {
+      if numbers[earlier].is_at_most(number) {
+        order_is_transitive(numbers[best], numbers[earlier], number)
+      }
     }
 
     best = index
