@@ -1,5 +1,5 @@
-import test_tabs { role }
-import ./player { open_studio, play, reading }
+import test_tabs { css, role }
+import ./player { open_studio, open_with, play, reading }
 
 with test_tabs
 
@@ -10,6 +10,8 @@ test "the readings follow all the clay placed so far" {
   play(tab, "clay kiln wheel")
   expect reading(tab, "#lean") == "8.3 of 15 allowed"
   expect reading(tab, "#height") == "13 of 120 letters"
+  expect tab.attribute(role(:progressbar), "value") == "13"
+  expect tab.attribute(role(:progressbar), "max") == "120"
   expect reading(tab, "#advice")
     == "It leans toward 10, so it wants weight near 4. The next word starts at 2."
   expect tab.value("Your word") == ""
@@ -27,12 +29,27 @@ test "a word is forecast before it's played" {
   expect reading(tab, "#lean") == "11.7 of 15 allowed"
 }
 
+test "the warning and the collapse go by the form's own limit" {
+  // CLAY leans by 11.7, which a vase would stand.
+  tab = open_with("bottle", "")
+  tab.type("Your word", "lip")
+  expect reading(tab, "#verdict") == "LIP would leave a lean of 6.3."
+  expect tab.count(css(".bench .danger")) == 0
+  tab.type("Your word", "clay")
+  expect reading(tab, "#verdict.danger") == "CLAY would topple it, with a lean of 11.7."
+  tab.click(css(".bench button.danger"))
+  expect reading(tab, "#outcome") == "CLAY took the lean to 11.7, past the limit of 11."
+  tab.click("Start again")
+  expect reading(tab, "#lean") == "0.0 of 11 allowed"
+}
+
 test "a mistake is explained, and places no clay" {
   tab = open_studio()
   play(tab, "clay")
   mistakes = [
     ("clay", "CLAY is already in this pot."),
     ("clayy", "CLAYY isn’t in the word list."),
+    ("qat", "QAT isn’t in the word list."),
     ("it", "A word needs at least three letters."),
     ("tea pot", "Use one word, of the letters A to Z."),
     ("café", "Use one word, of the letters A to Z."),
@@ -44,6 +61,9 @@ test "a mistake is explained, and places no clay" {
     expect reading(tab, "#verdict") == complaint
     expect reading(tab, "#height") == "4 of 120 letters"
   }
+
+  tab.type("Your word", "kiln")
+  expect reading(tab, "#verdict") == "KILN would steady it to 10.4."
 }
 
 test "typing says when a word leads nowhere, before it's entered" {
@@ -92,4 +112,13 @@ test "the pot outlasts a reload, and two tabs work on the same one" {
   play(second, "kiln")
   first.reload()
   expect reading(first, "#lean") == "10.4 of 15 allowed"
+}
+
+test "a tab that hasn't heard of another's word plays on top of it, and is judged there" {
+  tab = open_studio()
+  tab.type("Your word", "wheel")
+  tab.store(:local, "studio", `{"wheel": {"words": ["CLAY", "KILN"]}}`, is_heard: false)
+  tab.click("Coil it")
+  tab.reload()
+  expect reading(tab, "#lean b") == "8.3" and reading(tab, "#height") == "13 of 120 letters"
 }

@@ -1,5 +1,5 @@
-import test_tabs { role }
-import ./player { open_studio, play, reading }
+import test_tabs { css, role }
+import ./player { almost_a_vase, open_studio, open_with, play, reading }
 
 with test_tabs
 
@@ -27,6 +27,31 @@ test "the dialog warns before a pot is scrapped, and Cancel keeps it" {
   tab.click(role(:radio, "Bowl"))
   tab.click("Cancel")
   expect reading(tab, "#height") == "4 of 120 letters"
+}
+
+test "the warning is for a pot that would be lost, and so not for a finished one or a bare wheel" {
+  (text, warnings) = each(("MAMMOTH", 1), ("{almost_a_vase} GLAZE", 0), ("", 0))
+  tab = open_with("vase", text)
+  tab.click("New pot")
+  expect tab.count(css("dialog .warning")) == warnings
+}
+
+test "the dialog describes each form, and offers the last pot's choices again" {
+  tab = open_studio()
+  tab.type("Your word", "clay")
+  tab.click("New pot")
+  expect tab.texts(css(".forms small")).map(text => text.words().list().join(" ")) == [
+    "48 letters limit 20",
+    "84 letters limit 18",
+    "120 letters limit 15",
+    "168 letters limit 11",
+  ]
+  tab.click(role(:radio, "Jar"))
+  tab.click(role(:switch))
+  tab.click("Start")
+  expect tab.value("Your word") == ""
+  tab.click("New pot")
+  expect tab.is_checked(role(:radio, "Jar")) and tab.is_checked(role(:switch))
 }
 
 test "working by eye gives nothing away, and goes on after a collapse" {

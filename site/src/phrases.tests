@@ -1,3 +1,4 @@
+import ./helpers { pot_of }
 import ./surd { Surd }
 
 test "a lean that has passed the limit never reads as the limit" {
@@ -5,3 +6,30 @@ test "a lean that has passed the limit never reads as the limit" {
   expect lean_figure(on_the_limit, 15) == "15.0"
   expect lean_figure(Lean { ..on_the_limit, y: Surd { whole: 1 } }, 15) == "15.1"
 }
+
+test "the advice names the position across the wheel from the lean, whichever that is" {
+  opposites = [7, 8, 9, 10, 11, 12, 1, 2, 3, 4, 5, 6]
+  var seen = Set<Int>()
+  for word in words.all {
+    pot = pot_of(:bowl, word)
+    toward = pot.clay.lean.toward() else continue
+    seen.add(toward)
+    expect advice(pot)
+      == "It leans toward {toward + 1}, so it wants weight near {opposites[toward]}. "
+        + "The next word starts at {word.size % 12 + 1}."
+  }
+
+  expect seen.size == 12
+}
+
+test "a word that leaves the lean just as large isn't said to steady the pot" {
+  pot = pot_of(:vase, "CLAY")
+  expect forecast(pot, "PLAY", pot.clay.lean_with("PLAY")) == "PLAY would leave a lean of 11.7."
+}
+
+test "the summary counts hints and mends apart, and says if the pot was made by eye" {
+  recipe = Recipe { words: ["CLAY", "KILN"], hints: [0, 4], mends: [4, 4, 8], is_by_eye: true }
+  expect summary(recipe) == "2 words, average lean 11.1, 2 hints, 3 mends, made by eye"
+}
+
+expect objection(pot_of(:vase, "MAMMOTH"), "ILL") == "This pot takes no more words."

@@ -1,6 +1,6 @@
 import test_tabs { css }
 import ./helpers { plain_lean }
-import ./player { open_studio, play, reading }
+import ./player { open_studio, open_with, play, reading }
 
 with test_tabs
 
@@ -31,6 +31,24 @@ test "the hint is the word that leaves the smallest lean, and Enter plays it" {
   expect reading(tab, "#lean b") == "11.7"
   tab.press("enter")
   expect reading(tab, "#lean b") == "0.8"
+}
+
+// The proofs are about the source, and this is the page's own JavaScript.
+test "a game played by hints alone is the one that trigonometry gives" {
+  set_time_limit(2m)
+  tab = open_with("bowl", "LIP")
+  hints = [
+    ("WATERCOLOR", "1.0"), ("PHOTOGRAPHER", "1.9"), ("BUTTERSCOTCH", "0.6"),
+    ("ENCYCLOPEDIA", "1.8"),
+  ]
+  for (word, lean) in hints {
+    tab.click("Hint")
+    expect tab.value("Your word") == word and reading(tab, "#verdict").ends_with(" {lean}.")
+    tab.press("enter")
+    expect reading(tab, "#lean b") == lean
+  }
+
+  expect reading(tab, "#outcome") == "5 words, average lean 2.3, 4 hints"
 }
 
 test "the lumps under a word in the tray are sized by its letters' weights" {
