@@ -43,6 +43,19 @@ test "a finished pot is graded, and owns up to its hints and mends" {
   expect reading(tab, ".inscription") == "{almost_a_vase} GLAZE".lower_ascii().replace(" ", " · ")
 }
 
+test "the steadiest pots get three stars, and the wobbliest one" {
+  (text, title, stars) = each(
+    ("ENCYCLOPEDIA PHOTOGRAPHER BUTTERSCOTCH BRILLIANT THUNDERSTORM", "A masterly bowl", "★★★"),
+    (
+      "MIRACLE CRUMBLE MAGNIFICENT CRESCENT CONSTRUCTION CATERPILLAR",
+      "A charmingly wobbly bowl",
+      "★☆☆",
+    ),
+  )
+  tab = open_with("bowl", text)
+  expect reading(tab, ".ending h2") == title and reading(tab, ".ending .stars") == stars
+}
+
 // How much redder than blue the pot's belly is.
 fn warmth(tab: BrowserTab) -> Int {
   wait(1s)

@@ -1,4 +1,4 @@
-import test_tabs { BrowserTab, css }
+import test_tabs { BrowserTab, becomes_true, css }
 import ./player { almost_a_vase, open_studio, open_with, play, reading }
 
 with test_tabs
@@ -32,6 +32,41 @@ test "finished pots go on the shelf, newest first, and only the one that's smash
   tab.click("Smash Honey bowl no. 1")
   tab.click("Smash it")
   expect reading(tab, ".shelf h3") == "Celadon bowl no. 2"
+}
+
+// Players' browsers hold saves like this one, so it has to go on reading the same.
+const first_release_save = """
+  \{"wheel": \{"form": "jar", "words": ["CLAY", "KILN"], "glaze": "celadon", "is_by_eye": true,
+              "hints": [4], "mends": []},
+   "shelf": [
+     \{"number": 2, "recipe": \{"form": "bowl", "glaze": "cobalt", "is_by_eye": false,
+       "words": ["ENCYCLOPEDIA", "PHOTOGRAPHER", "BUTTERSCOTCH", "BRILLIANT", "THUNDERSTORM"],
+       "hints": [0, 12], "mends": []}},
+     \{"number": 5, "recipe": \{"form": "bowl", "glaze": "porcelain", "is_by_eye": true,
+       "words": ["MIRACLE", "CRUMBLE", "MAGNIFICENT", "CRESCENT", "CONSTRUCTION", "CATERPILLAR"],
+       "hints": [], "mends": [7]}}],
+   "shelved_count": 6}
+  """
+
+test "an old save opens as it was left, and each shelved pot shows its own words and grade" {
+  set_time_limit(2m)
+  tab = open_studio()
+  tab.store(:local, "studio", first_release_save)
+  tab.reload()
+  expect reading(tab, "#lean") == "10.4 of 18 allowed"
+  expect tab.texts(css(".shelf h3")) == ["Porcelain bowl no. 5", "Cobalt bowl no. 2"]
+  expect tab.texts(css(".shelf li p")) == [
+    "★☆☆6 words, average lean 16.2, no hints, 1 mend, made by eye",
+    "★★★5 words, average lean 1.5, 2 hints",
+  ]
+
+  tab.click(css(".shelf li:last-child summary"))
+  expect reading(tab, ".shelf li:last-child details")
+    .ends_with("encyclopedia · photographer · butterscotch · brilliant · thunderstorm")
+
+  tab.click("Picture of Porcelain bowl no. 5")
+  expect becomes_true(5s, () => tab.downloads().size == 1)
+  expect tab.downloads()[0].name == "porcelain-bowl.png"
 }
 
 test "an unfinished or collapsed pot isn't shelved" {
