@@ -1,5 +1,5 @@
 import test_tabs { BrowserTab, TestColor, css, role, wait }
-import ./player { open_studio, play }
+import ./player { open_studio, open_with, play }
 
 with test_tabs
 
@@ -7,6 +7,7 @@ const cream = TestColor { r: 246, g: 231, b: 208, a: 255 }
 const red = TestColor { r: 255, g: 107, b: 87, a: 255 }
 const green = TestColor { r: 143, g: 214, b: 168, a: 255 }
 const fresh_clay = TestColor { r: 240, g: 165, b: 110, a: 255 }
+const laid_clay = TestColor { r: 90, g: 61, b: 44, a: 255 }
 
 // The position is numbered as on the page. The dial is 360 wide, and its limit is 82 from the
 // center.
@@ -42,6 +43,44 @@ test "the forecast is green inside the limit, and red beyond it" {
   expect color_toward(tab, 4.43, 10.424 / 15.0 * 82.0) != green
 }
 
+test "the red circle is the form's own limit, and a fallen pot's arrow is red and beyond it" {
+  set_time_limit(2m)
+  tab = open_with("bottle", "LIP")
+  tab.type("Your word", "clay")
+  wait(1s)
+
+  // The lean is 6.28 of 11, which is 46.8 on the dial. CLAY takes it to 12.68, which is 94.5.
+  expect color_toward(tab, 2.31, 41.0) == cream and color_toward(tab, 2.31, 51.0) != cream
+  expect color_toward(tab, 4.53, 94.5) == red
+  play(tab, "clay")
+  wait(1s)
+  expect color_toward(tab, 4.53, 30.0) == red and color_toward(tab, 4.53, 88.0) == red
+  expect color_toward(tab, 4.53, 98.0) != red
+}
+
+// A line of points through the figure above the red circle.
+fn limit_label(form: Str) -> List<TestColor> {
+  tab = open_with(form, "")
+  wait(1s)
+  List.filled_by(12, step => color_toward(tab, 9.8 - 0.03 * F64(step), 96.0))
+}
+
+test "the red circle is labeled by the form" {
+  set_time_limit(2m)
+  vase = limit_label("vase")
+  expect limit_label("vase") == vase and limit_label("bowl") != vase
+}
+
+test "each position shows its topmost letter" {
+  tab = open_with("vase", "CLAY KILN WHEEL")
+  wait(1s)
+
+  // The last L lies over the C at position 1, and is thinner.
+  expect color_toward(tab, 1.0, 134.0 - 8.0) == laid_clay
+  expect color_toward(tab, 1.0, 134.0 - 11.5) != laid_clay
+  expect color_toward(tab, 9.0, 134.0 - 18.0) == laid_clay
+}
+
 test "held letters land after the last word, and heavy ones are fatter" {
   tab = open_studio()
   play(tab, "clay")
@@ -54,6 +93,11 @@ test "held letters land after the last word, and heavy ones are fatter" {
 
   // The mark for the start stands between the last letter and the next.
   expect color_toward(tab, 4.55, 134.0) == fresh_clay
+
+  // The longest word goes all the way round, and ends with its N at position 4.
+  tab.type("Your word", "construction")
+  wait(1s)
+  expect color_toward(tab, 4.0, 134.0 - 15.0) == fresh_clay
 }
 
 test "by eye, the dial shows the letters but no forecast" {

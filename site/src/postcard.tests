@@ -1,4 +1,4 @@
-import test_tabs { becomes_true }
+import test_tabs { BrowserTab, becomes_true }
 import ./player { almost_a_vase, open_with }
 
 with test_tabs
@@ -17,4 +17,24 @@ test "a pot's picture can be saved from the wheel, and is the same from the shel
   files = tab.downloads()
   expect files[0].name == "oxblood-vase.png" and files[0].body[1..4] == "PNG".bytes
   expect files[0].body == files[1].body
+}
+
+// The tabs of a browser share its downloads.
+fn save_picture(tab: BrowserTab) -> List<u8> {
+  count = tab.downloads().size
+  tab.click("Save a picture")
+  expect becomes_true(5s, () => tab.downloads().size == count + 1)
+  tab.downloads()[count].body
+}
+
+test "the picture has the pot's glaze, and spells out even the words that are round the back" {
+  set_time_limit(2m)
+
+  // BADGER and BARBER weigh the same, letter for letter, and differ only on the far side.
+  start = "LEEK SALT HONEY FILL BROTH SPOON MILK SOUP WARM SIP"
+  badger = save_picture(open_with("bowl", "{start} BADGER"))
+  tab = open_with("bowl", "{start} BARBER")
+  barber = save_picture(tab)
+  tab.click("Cobalt")
+  expect barber != badger and save_picture(tab) != barber
 }

@@ -69,6 +69,29 @@ test "the pot shows its own letters" {
   expect first_turn(open_with("bowl", "LEAN")) != with_d
 }
 
+// A line of points across the front of the second turn, where its fourth letter is.
+fn second_turn(tab: BrowserTab) -> List<TestColor> {
+  wait(1s)
+  scene_colors(tab, List.filled_by(12, step => 286 + 3 * step), [540])
+}
+
+test "a later word's letters are on the pot too, each in its own place" {
+  set_time_limit(2m)
+
+  // N and R weigh the same, and each is its pot's sixteenth letter.
+  with_n = second_turn(open_with("bowl", "LIP LIFT CLAY CHAIN"))
+  expect second_turn(open_with("bowl", "LIP LIFT CLAY CHAIN")) == with_n
+  expect second_turn(open_with("bowl", "LIP LIFT CLAY CHAIR")) != with_n
+}
+
+test "the word that's being tried floats where it would be laid" {
+  set_time_limit(2m)
+  tab = open_with("bowl", "LIP LIFT CLAY")
+  (bare, foot) = (second_turn(tab), first_turn(tab))
+  tab.type("Your word", "chain")
+  expect second_turn(tab) != bare and first_turn(tab) == foot
+}
+
 test "a mend leaves a seam of gold" {
   set_time_limit(2m)
   tab = open_with("vase", "LIP MAMMOTH")
