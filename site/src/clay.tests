@@ -42,3 +42,10 @@ test "the position that's named is the nearest one to the lean" (letters: List<u
   toward = lean.toward() else return
   expect (lean.angle() - F64(toward) * tau / 12.0).cos() >= (tau / 24.0).cos() - 0.000001
 }
+
+// No pot has this many letters, and the limit would stop it long before it leaned this far.
+test "the most lopsided coil can be judged without overflowing" {
+  turn = each("MMMMMMIIIIII", "MMMIIIIIIMMM")
+  lean = clay_of(turn.repeat(16)).lean
+  expect lean.passes(494) and not lean.passes(495)
+}
