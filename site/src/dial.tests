@@ -71,6 +71,22 @@ test "the red circle is labeled by the form" {
   expect limit_label("vase") == vase and limit_label("bowl") != vase
 }
 
+// A number with two digits reaches further to the side than one with a single digit.
+fn has_wide_number(tab: BrowserTab, position: F64) -> Bool {
+  scale = tab.bounding_box(css("#dial")).width / 360.0
+  angle = (position - 1.0) * 3.14159265 / 6.0
+  (x, y) = (185.3 - 168.0 * angle.cos(), 180.0 + 168.0 * angle.sin())
+  [-4.0, -2.0, 0.0, 2.0, 4.0].any(
+    down => tab.color_at(css("#dial"), x * scale, (y + down) * scale).a > 100
+  )
+}
+
+test "the dial numbers its positions from 1, as the advice does" {
+  tab = open_studio()
+  wait(1s)
+  expect has_wide_number(tab, 10.0) and not has_wide_number(tab, 9.0)
+}
+
 test "each position shows its topmost letter" {
   tab = open_with("vase", "CLAY KILN WHEEL")
   wait(1s)

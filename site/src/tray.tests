@@ -1,4 +1,4 @@
-import test_tabs { css }
+import test_tabs { css, open_blank_tab }
 import ./helpers { plain_lean }
 import ./player { open_studio, open_with, play, reading }
 
@@ -49,6 +49,16 @@ test "a game played by hints alone is the one that trigonometry gives" {
   }
 
   expect reading(tab, "#outcome") == "5 words, average lean 2.3, 4 hints"
+}
+
+test "on a touch screen, a hint doesn't bring up the keyboard" {
+  tab = open_blank_tab()
+  tab.add_touch_screen()
+  tab.set_reduced_motion(true)
+  tab.set_frame_rate(4)
+  tab.visit("/")
+  tab.tap("Hint")
+  expect tab.value("Your word") == "ENCYCLOPEDIA" and not tab.is_focused("Your word")
 }
 
 test "the lumps under a word in the tray are sized by its letters' weights" {
