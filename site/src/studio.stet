@@ -17,6 +17,8 @@ pub type Studio {
   claim every piece in @shelf { piece.number <= @shelved_count }
   // Only a smash takes a pot off the shelf, or changes one that's there.
   claim every method except [discard] { @shelf.starts_with(old @shelf) }
+  // The count never falls, even when the last pot is smashed.
+  claim every method { @shelved_count >= old @shelved_count }
 
 pub Studio is Json
 
