@@ -34,26 +34,54 @@ grade and a glaze, and can be saved as a picture. The wheel and the shelf are ke
 ## The rules, and what's proved
 
 The lean is kept exactly, in numbers of the form a + b√3, so rounding never decides a collapse or a
-hint. These are proved, for calls that return:
+hint. These are proved:
 
 - **The coil is unbroken.** A pot's clay is its words end to end, and nothing else.
-- **The lean comes from all the clay.** It's the sum of every letter's weight, a whole number from 1
-  to 9, in the direction of its position. The twelve directions are equally long and 30° apart.
-- **A pot is collapsed exactly when its lean is past the limit.** Nothing is built on a collapsed
-  pot, and a finished pot was within the limit after every word.
+- **The lean comes from all the clay.** After every word, it's the sum of each letter's weight, from
+  the table above, in the direction of its position. The twelve directions are equally long and 30°
+  apart.
+- **A pot is collapsed exactly when its lean is past the limit.** Nothing is built on a pot that has
+  collapsed or reached the top, and a finished pot was within the limit after every word.
 - **A word is accepted exactly when** it's in the list, it's not yet in this pot, and the pot is
   still growing. A refused word changes nothing.
-- **The hint is an unused word from the list, and no unused word leaves a smaller lean.** There's a
-  hint as long as any word is unused.
+- **The pot that's saved is the pot that was played.** It's rebuilt from its saved words, up to the
+  first that the rules refuse. After a word is accepted, it's the old pot with just that word added.
+- **A mend takes off just the last word,** records where, and leaves the pot growing. It does nothing
+  to a pot that's standing.
+- **The hint is an unused word from the list, and no unused word leaves a smaller lean.** A tie goes
+  to the earliest in the list, and there's a hint as long as any word is unused. It's counted once at
+  each height.
 - **Starting a new pot shelves the last one if it was finished,** and otherwise leaves the shelf alone.
+  The new pot has no words, hints or mends, and the default glaze.
+- **Only a smash takes a pot off the shelf, and it takes only that one.** No two pots share a number,
+  and a smashed pot's number isn't given out again.
+- **The tray only deals unused words from the list.**
 
-Those claims rest on a few things that are only tested: each letter's weight, the word list and
-looking a word up in it, and the arithmetic that squares a lean. The tests compare whole games and
-hints with plain trigonometry.
+### Where the proofs stop
 
-Also only tested are mending, grading, dealing the tray, saving and loading, and the page itself,
-whose tests read back its figures and sample pixels of its canvases. The sounds, the firing's
-animation and the saved picture's contents have no checks.
+- They're about calls that return. That nothing overflows is tested, on a coil more lopsided than
+  any pot's.
+- They take one definition as given: a + b√3 is at least 0 when the term with the larger square isn't
+  negative. That's tested against floats, and on close calls.
+- They're about the rules' functions. That the page calls them with the right pot and word, saves
+  what they give and nothing else, and shows it, is tested. The compiler checks that only the shelf
+  can smash a pot, and a test checks that it asks first.
+- A save may have been edited by hand, so the shelf's numbers are checked each time that one is read.
+  If they don't rise, or pass the count of shelved pots, the page starts afresh, as it does for any
+  save that it can't read. The next save puts the old text aside, under "studio.unread".
+
+### What's only tested
+
+- The word list: that it's in alphabetical order, and that no word has left it.
+- Each form's height and limit.
+- Grading, and the figures that are shown, which use floats. Those, the hints and whole sessions are
+  compared with plain trigonometry.
+- That the tray has twelve words, of which three help if that many can.
+- Saving and loading, with an old save and with two tabs.
+- The page, whose tests read back its figures and sample pixels of its canvases. They see that the
+  lettering, the dial's labels and the saved picture differ where they should, but can't read them.
+
+Nothing checks the sounds, that muting silences them, or the numbers on the wheel's edge.
 
 ## Where the brief is silent
 
@@ -65,7 +93,9 @@ animation and the saved picture's contents have no checks.
 - A pot gets three stars if its average lean is within a third of the limit, and two if it's within
   three fifths.
 - The list has 3,504 words of 3 to 12 letters, and hardly any plurals. Saved pots are rebuilt from
-  their words, so taking a word out of site/src/words.txt would cut short the pots that use it.
+  their words, so taking a word out of site/src/words.txt would cut short the pots that use it, and
+  a test fails. To add a word, put it in `added_words` in words.tests too, and update the count here
+  and in app.tests.
 
 ## The code
 
