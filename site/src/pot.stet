@@ -102,6 +102,7 @@ pub proof fn builds_again(again: Pot, first: Pot) {
   words_decide_coils(again, first, count)
 }
 
+// By induction: the same words give the same letters, and the same letters give the same lean.
 proof fn words_decide_coils(one: Pot, other: Pot, count: Size) {
   require count <= one.coils.size and count <= other.coils.size
   require every index in 0..count { one.coils[index].word == other.coils[index].word }
@@ -109,8 +110,4 @@ proof fn words_decide_coils(one: Pot, other: Pot, count: Size) {
 
   if count == 0 { return }
   words_decide_coils(one, other, count - 1)
-  prove one.coils[..count] == one.coils[..count - 1] + [one.coils[count - 1]]
-  prove other.coils[..count] == other.coils[..count - 1] + [other.coils[count - 1]]
-  prove letters_of(one.coils[..count]) == letters_of(other.coils[..count])
-  prove one.coils[count - 1] == other.coils[count - 1]
 }

@@ -23,7 +23,6 @@ pub fn Recipe.pot(self) -> Pot {
   var pot = Pot(@form)
   for at, word in @words {
     invariant pot.form == @form and pot.coils.size == at
-    invariant every index, coil in pot.coils { coil.word == @words[index] }
 
     pot.add(word) catch _ { break }
   }

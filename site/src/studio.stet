@@ -58,6 +58,7 @@ pub fn Studio.discard(edit self, number: Int) {
   @shelf.retain(piece => piece.number != number)
 }
 
+// The first two claims are what a smash needs, and the others carry the induction.
 proof fn taking_one_number_out(shelf: [Piece], number: Int) {
   require every index in 1..shelf.size { shelf[index - 1].number < shelf[index].number }
 
