@@ -122,3 +122,14 @@ test "a tab that hasn't heard of another's word plays on top of it, and is judge
   tab.reload()
   expect reading(tab, "#lean b") == "8.3" and reading(tab, "#height") == "13 of 120 letters"
 }
+
+test "a complaint goes when another tab makes it untrue" {
+  first = open_studio()
+  play(first, "clay clay")
+  expect reading(first, "#verdict") == "CLAY is already in this pot."
+  second = open_studio()
+  second.click("New pot")
+  second.click(role(:radio, "Bottle"))
+  second.click("Start")
+  expect reading(first, "#verdict") == "CLAY would topple it, with a lean of 11.7."
+}
