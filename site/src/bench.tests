@@ -133,3 +133,16 @@ test "a complaint goes when another tab makes it untrue" {
   second.click("Start")
   expect reading(first, "#verdict") == "CLAY would topple it, with a lean of 11.7."
 }
+
+test "the verdict is about the pot that's there now, whatever was entered before" {
+  set_time_limit(2m)
+  word = each("clay", "kiln", "qat")
+  tab = open_with("bowl", "CLAY KILN")
+  play(tab, word)
+  for text in ["CLAY", "", "KILN", "LIP LIFT", "CLAY KILN"] {
+    fresh = open_with("bowl", text)
+    fresh.type("Your word", word)
+    expect reading(tab, "#verdict") == reading(fresh, "#verdict")
+    fresh.close()
+  }
+}
