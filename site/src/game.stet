@@ -35,12 +35,13 @@ pub live forecast: Lean? = if @is_playable and not @recipe.is_by_eye {
   none
 }
 
-// Why the word that was last entered was refused. It stays until the word changes.
-pub var complaint: Text? = none
+// Whether the word in hand has been entered. Until then, it may just be unfinished.
+var was_entered = false
+pub live complaint = if @was_entered { phrases.objection(@pot, @word) } else { none }
 
 pub fn hold(text: Str) {
   @typed = text
-  @complaint = none
+  @was_entered = false
 }
 
 pub fn invite_typing() {
@@ -54,8 +55,8 @@ pub fn hold_hint() {
 
 pub fn play() {
   held = copy @word
-  @complaint = phrases.objection(@pot, held)
-  if @complaint is not none or not @saved.change(it => it.wheel.add(held)) { return }
+  @was_entered = true
+  if not @is_playable or not @saved.change(it => it.wheel.add(held)) { return }
   hold("")
   sound.play_word(held, @pot.stage())
 }
