@@ -89,6 +89,8 @@ Nothing checks the sounds, that muting silences them, or the numbers on the whee
 - A word that would topple the pot can be played, and topples it even if it reaches the top.
 - A tie for the hint goes to the word that's first in the alphabet. Hints are free, but counted.
 - A collapsed pot can be mended. That takes its last word off, and leaves a seam of gold.
+- Tabs share one pot. If a tab has missed another's save, its buttons only catch up, and say so. A
+  word is played all the same, on the newest pot, since a mend can take back one that topples it.
 - The plain foot and lip are only drawn, and weigh nothing.
 - A pot gets three stars if its average lean is within a third of the limit, and two if it's within
   three fifths.

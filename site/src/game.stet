@@ -1,5 +1,6 @@
 // The page's state: the pot on the wheel, and the word in the player's hand.
 import storage
+import widgets/toasts
 import ./forms { Form }
 import ./glazes { Glaze }
 import ./hint
@@ -48,9 +49,26 @@ pub fn invite_typing() {
   if not @has_touch_screen { Window.focus("word") }
 }
 
+// A tab can miss another's save. The player chose by the pot that this one shows, so if that's no
+// longer the pot on the wheel, this only catches up, and returns false.
+fn change_shown_pot(make_change: pure fn(edit Studio)) -> ignorable Bool {
+  shown = copy @recipe
+  is_current = @saved.change(it => {
+    if it.wheel != shown { return false }
+    make_change(edit it)
+    true
+  })
+
+  if not is_current {
+    toasts.show("The pot has changed in another tab. Here it is now.")
+  }
+
+  is_current
+}
+
 pub fn hold_hint() {
-  hold(hint.best_word(@pot) else return)
-  @saved.change(it => it.wheel.count_hint())
+  best = hint.best_word(@pot) else return
+  if change_shown_pot(it => it.wheel.count_hint()) { hold(best) }
 }
 
 pub fn play() {
@@ -61,13 +79,12 @@ pub fn play() {
   sound.play_word(held, @pot.stage())
 }
 
-pub fn mend() { @saved.change(it => it.wheel.mend()) }
+pub fn mend() { change_shown_pot(it => it.wheel.mend()) }
 
-pub fn glaze_with(glaze: Glaze) { @saved.change(it => it.wheel.glaze = glaze) }
+pub fn glaze_with(glaze: Glaze) { change_shown_pot(it => it.wheel.glaze = glaze) }
 
 pub fn start(form: Form, is_by_eye: Bool) {
-  @saved.change(it => it.start(form, is_by_eye))
-  hold("")
+  if change_shown_pot(it => it.start(form, is_by_eye)) { hold("") }
 }
 
 pub fn start_again() { start(@recipe.form, @recipe.is_by_eye) }
