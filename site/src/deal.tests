@@ -10,6 +10,11 @@ test "a hand has twelve playable words, and at least three that help" {
   expect hand.count(word => plain_lean(pot.clay.letters + word.bytes) < 7.5) >= 3
 }
 
+test "half of an odd limit isn't rounded down" {
+  // Only ARCHITECTURE leaves this bottle within 5.5, and it doesn't leave it within 5.
+  expect deal(pot_of(:bottle, "STRAWBERRIES"), 0).has("ARCHITECTURE")
+}
+
 test "at every height of every form, a hand has three words that help, or all that there are" {
   form = each(Form.bowl, :jar, :vase, :bottle)
   var pot = Pot(form)
