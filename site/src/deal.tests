@@ -27,6 +27,17 @@ test "at every height of every form, a hand has three words that help, or all th
   }
 }
 
+// Few words can help a bottle that leans toward its next positions, so each of those counts.
+test "after any first word, a bottle's hand has three words that help, or all that there are" {
+  set_time_limit(2m)
+  for seed, first in words.all {
+    pot = pot_of(:bottle, first)
+    if pot.stage() != :growing { continue }
+    dealt = deal(pot, seed).count(word => is_helpful(pot, word))
+    expect dealt >= 3 or dealt == words.all.count(word => word != first and is_helpful(pot, word))
+  }
+}
+
 fn is_helpful(pot: Pot, word: Str) -> Bool {
-  not pot.clay.lean_with(word).passes(pot.form.limit / 2)
+  plain_lean(pot.clay.letters + word.bytes) < F64(pot.form.limit) / 2.0 + 0.000000001
 }
