@@ -76,7 +76,7 @@ hint. These are proved:
 - Each form's height and limit.
 - Grading, and the figures that are shown, which use floats. Those, the hints and whole sessions are
   compared with plain trigonometry.
-- That the tray has twelve words, of which three help if that many can.
+- That the tray has twelve words, of which three leave the pot within half its limit if that many can.
 - Saving and loading, with an old save and with two tabs.
 - The page, whose tests read back its figures and sample pixels of its canvases. They see that the
   lettering, the dial's labels and the saved picture differ where they should, but can't read them.

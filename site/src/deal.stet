@@ -17,7 +17,10 @@ pub fn deal(pot: Pot, seed: Int) -> List<Text> {
   var hand = List<Text>()
   for word in deck {
     if hand.size == helpful_count { break }
-    if not pot.clay.lean_with(word).passes(pot.form.limit / 2) { hand.push(word) }
+
+    // The lean is doubled, since half of an odd limit isn't a whole number.
+    lean = pot.clay.lean_with(word)
+    if not lean.plus(lean, 1).passes(pot.form.limit) { hand.push(word) }
   }
 
   for word in reverse deck {
