@@ -32,4 +32,12 @@ test "the summary counts hints and mends apart, and says if the pot was made by 
   expect summary(recipe) == "2 words, average lean 11.1, 2 hints, 3 mends, made by eye"
 }
 
+test "an average that has just missed three stars doesn't read as if it had earned them" {
+  // This vase averages 5.009, and three stars need 5.
+  text = "NEIGHBORHOOD HILLY STARLIGHT TEXT INFINITE RIG STATION LAP INVISIBLE FEEL SCULPTURE "
+    + "LILY CONVERSATION REFRIGERATOR GRANDMOTHER SIT KINGFISHER"
+  recipe = Recipe { words: pot_of(:vase, text).words() }
+  expect summary(recipe) == "17 words, average lean 5.1, no hints"
+}
+
 expect objection(pot_of(:vase, "MAMMOTH"), "ILL") == "This pot takes no more words."
