@@ -1,4 +1,6 @@
-import ./helpers { pot_of }
+import ./forms { Form }
+import ./grade { grade_of }
+import ./helpers { plain_lean, pot_of }
 import ./surd { Surd }
 
 test "a lean that has passed the limit never reads as the limit" {
@@ -38,6 +40,32 @@ test "an average that has just missed three stars doesn't read as if it had earn
     + "LILY CONVERSATION REFRIGERATOR GRANDMOTHER SIT KINGFISHER"
   recipe = Recipe { words: pot_of(:vase, text).words() }
   expect summary(recipe) == "17 words, average lean 5.1, no hints"
+}
+
+fn tenths_in(figure: Str) -> Int { figure.replace(".", "").to_int() else panic("it's a figure") }
+
+// Single words lean by many amounts, so some lie within a rounding of each line, on either side.
+test "the figures that are shown are close, and bear out the grade and the collapse" {
+  set_time_limit(2m)
+  form = each(Form.bowl, :jar, :vase, :bottle)
+  for word in words.all {
+    recipe = Recipe { form, words: [word] }
+    pot = recipe.pot()
+    average = tenths_in(summary(recipe).split(',').list()[1].replace(" average lean ", ""))
+    stars = if 3 * average <= 10 * form.limit {
+      3
+    } else if average <= 6 * form.limit {
+      2
+    } else {
+      1
+    }
+
+    expect stars == grade_of(pot).stars
+
+    lean = tenths_in(lean_figure(pot.clay.lean, form.limit))
+    expect (lean > 10 * form.limit) == (pot.stage() == :collapsed)
+    for shown in [average, lean] { expect (F64(shown) / 10.0 - plain_lean(word)).abs() < 0.1 }
+  }
 }
 
 expect objection(pot_of(:vase, "MAMMOTH"), "ILL") == "This pot takes no more words."
