@@ -93,7 +93,7 @@ Nothing checks the sounds, that muting silences them, or the numbers on the whee
   word is played all the same, on the newest pot, since a mend can take back one that topples it.
 - The plain foot and lip are only drawn, and weigh nothing.
 - A pot gets three stars if its average lean is within a third of the limit, and two if it's within
-  three fifths.
+  three fifths. A figure is never rounded across one of those lines, or across the limit.
 - The list has 3,504 words of 3 to 12 letters, and hardly any plurals. Saved pots are rebuilt from
   their words, so taking a word out of site/src/words.txt would cut short the pots that use it, and
   a test fails. To add a word, put it in `added_words` in words.tests too, and update the count here

@@ -1,5 +1,5 @@
 // How the page puts the state of a pot into words.
-import ./grade { average_lean }
+import ./grade { average_figure }
 import ./lean { Lean }
 import ./pot { Coil, Pot }
 import ./recipe { Recipe }
@@ -40,7 +40,7 @@ pub fn summary(recipe: Recipe) -> Text {
   pot = recipe.pot()
   var parts: List<Text> = [
     pot.coils.size.with_noun("word", "words"),
-    "average lean {average_lean(pot).to_fixed(1)}",
+    "average lean {average_figure(pot)}",
     if recipe.hints.is_empty() { "no hints" } else { recipe.hints.size.with_noun("hint", "hints") },
   ]
   if not recipe.mends.is_empty() { parts.push(recipe.mends.size.with_noun("mend", "mends")) }
