@@ -44,6 +44,16 @@ test "the wheel spins, but for those who prefer stillness it only turns when it'
   expect wall(tab) != still
 }
 
+test "the keyboard can turn a pot that's standing still" {
+  tab = open_with("vase", "CLAY KILN WHEEL")
+  wait(1s)
+  front = wall(tab)
+  tab.press_in("New pot", "tab")
+  tab.press("right")
+  wait(1s)
+  expect wall(tab) != front
+}
+
 test "a collapsed pot slumps, and stands again when it's mended" {
   tab = open_with("vase", "{almost_a_vase} MAMMOTH")
   wait(1s)
