@@ -54,6 +54,29 @@ test "the keyboard can turn a pot that's standing still" {
   expect wall(tab) != front
 }
 
+// On the wheel's edge, a number with two digits reaches further to the side than one with one.
+fn has_wide_number_in_front(tab: BrowserTab) -> Bool {
+  wait(1s)
+  scene_colors(tab, [295], [666, 668, 670, 672, 674]).any(color => color.r > 170)
+}
+
+test "at every stage, each arrow key takes the wheel all the way round, a position at a time" {
+  set_time_limit(2m)
+  tab = open_with("vase", each("CLAY KILN", "CLAY WHEEL", "{almost_a_vase} GLAZE"))
+  tab.press_in("New pot", "tab")
+
+  // Position 4 starts in front.
+  for (key, positions) in [
+    ("left", [5, 6, 7, 8, 9, 10, 11, 12, 1, 2, 3, 4]),
+    ("right", [3, 2, 1, 12, 11, 10, 9, 8, 7, 6, 5, 4]),
+  ] {
+    for position in positions {
+      tab.press(key)
+      expect has_wide_number_in_front(tab) == (position >= 10)
+    }
+  }
+}
+
 test "a collapsed pot slumps, and stands again when it's mended" {
   tab = open_with("vase", "{almost_a_vase} MAMMOTH")
   wait(1s)
