@@ -15,7 +15,8 @@ It's written in Stet, whose pages are experimental. It has only been tried in Ch
 
 Type a word or pick one from the tray, and the dial shows where its letters would land and the lean
 that it would leave. Aim the heavy letters at the green arc, opposite the arrow, and press Enter. If
-the arrow passes the red circle, the pot collapses. Drag the pot to turn it by hand.
+the arrow passes the red circle, the pot collapses. To turn it by hand, drag it, or tab to it and
+use the left and right arrows.
 
 **New pot** offers four forms, and working by eye, which hides the forecast. A finished pot gets a
 grade and a glaze, and can be saved as a picture. The wheel and the shelf are kept in the browser.
@@ -79,9 +80,10 @@ hint. These are proved:
 - That the tray has twelve words, of which three leave the pot within half its limit if that many can.
 - Saving and loading, with an old save and with two tabs.
 - The page, whose tests read back its figures and sample pixels of its canvases. They see that the
-  lettering, the dial's labels and the saved picture differ where they should, but can't read them.
+  lettering, the numbers on the dial and the wheel, and the saved picture differ where they should,
+  but can't read them.
 
-Nothing checks the sounds, that muting silences them, or the numbers on the wheel's edge.
+Nothing checks the sounds, or that muting silences them.
 
 ## Where the brief is silent
 
@@ -111,5 +113,5 @@ It's all in site/src.
 | The page | game has its state, phrases its wording, and app puts the views together |
 
 The page uses Stet's look, icons, dialogs, toasts, combobox and gestures. It leaves out
-widgets/shortcuts, since letters go to the word field and Enter is the only command, and
+widgets/shortcuts, since letters go to the word field and no key is for the whole page, and
 widgets/tooltips, since the buttons have words or familiar icons.

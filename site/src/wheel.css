@@ -10,3 +10,6 @@ canvas {
 }
 
 canvas:active { cursor: grabbing }
+
+/* The room would clip an outline that lay outside it. */
+canvas:focus-visible { border-radius: 18px; outline: 2px solid var(--cream); outline-offset: -2px }

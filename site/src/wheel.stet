@@ -1,8 +1,9 @@
-// The main canvas, on which the pot spins. Dragging turns it by hand.
+// The main canvas, on which the pot spins. Dragging or the arrow keys turn it by hand.
 import browser
 import extra/gestures
 import ./game
 import ./motion
+import ./paint { angle_of }
 import ./shape { Pose, resting_pose }
 import ./surface { surface_of }
 import ./wheel_picture { Scene, draw_scene, scene_height, scene_width }
@@ -36,10 +37,21 @@ pub view Wheel() {
     }
   }
 
+  // With Alt or Meta, an arrow is the browser's Back or Forward.
+  fn turn(key: KeyEvent, positions: F64) {
+    if key.alt or key.meta { return }
+    key.prevent_default()
+    @pose.spin += angle_of(positions)
+  }
+
   <canvas
     id="wheel"
     role="img"
     aria-label="A {game.pot.form.name} of {@word_count} on a potter’s wheel"
+    aria-description="The left and right arrows turn it."
+    tabindex="0"
+    on.keydown.left={turn(event, -1.0)}
+    on.keydown.right={turn(event, 1.0)}
     on.mount={await animate(element)}
     on.pointerdown={@pointers.press(event)}
     on.pointermove={
