@@ -112,3 +112,10 @@ test "a save that can't be read gives a fresh pot, and is put aside" {
   expect reading(tab, "#lean b") == "11.7"
   expect tab.stored(:local, "studio.unread") == save
 }
+
+test "the player is told when a save can't be read, before a move replaces it" {
+  tab = open_studio()
+  tab.store(:local, "studio", first_release_save.replace("cobalt", "tenmoku"))
+  tab.reload()
+  expect tab.has_text(css("body"), "Your saved pots couldn’t be read")
+}
