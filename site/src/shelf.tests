@@ -119,3 +119,18 @@ test "the player is told when a save can't be read, before a move replaces it" {
   tab.reload()
   expect tab.has_text(css("body"), "Your saved pots couldn’t be read")
 }
+
+test "however a save is damaged, its shelf either shows or is said to be unreadable" {
+  set_time_limit(2m)
+  tab = open_studio()
+  damages = [
+    ("porcelain", "tenmoku"), ("jar", "teapot"), ("CLAY", "CLAYY"), ("[7]", "7"), ("[7]", "[-7]"),
+    (": 5", ": 2"), (": 6}", ": 4}"), (": 6}", ": 6"), ("shelved_count", "count"),
+    ("hints", "tips"),
+  ]
+  for (sound, damaged) in damages {
+    tab.store(:local, "studio", first_release_save.replace(sound, damaged))
+    is_told = tab.has_text(css("body"), "Your saved pots couldn’t be read")
+    expect tab.count(css(".shelf li")) == if is_told { 0 } else { 2 }
+  }
+}
