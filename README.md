@@ -68,8 +68,9 @@ hint. These are proved:
   what they give and nothing else, and shows it, is tested. The compiler checks that only the shelf
   can smash a pot, and a test checks that it asks first.
 - A save may have been edited by hand, so the shelf's numbers are checked each time that one is read.
-  If they don't rise, or pass the count of shelved pots, the page starts afresh, as it does for any
-  save that it can't read. The next save puts the old text aside, under "studio.unread".
+  If they don't rise, or pass the count of shelved pots, the page says that it can't read the save,
+  and starts afresh, or keeps what it had if it was already open. The next save puts the old text
+  aside, under "studio.unread".
 
 ### What's only tested
 

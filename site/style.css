@@ -18,6 +18,7 @@ body { background: #1a1310 }
 .page > header { display: flex; gap: 0.5rem; align-items: center; margin-bottom: 1rem }
 .page > header hgroup { flex: 1 }
 .page > header [aria-pressed]:not(:hover) { background: none; color: inherit }
+.page > .alert { margin-bottom: 1rem }
 
 h1 { font-size: 1.75rem; font-weight: 500 }
 h2 { font: 500 1.4rem var(--serif) }

@@ -43,6 +43,12 @@ view Page() {
       </button>
       <button on.click={@is_choosing = true}><Icon name={icons.amphora}/>"New pot"</button>
     </header>
+    if game.is_save_unreadable {
+      <p class="alert warning" role="alert">
+        "Your saved pots couldn’t be read. If a newer version of the game saved them, reload the "
+        "page. If you play on, that save will be put aside, and what’s here will take its place."
+      </p>
+    }
     <main class.finished={game.pot.stage() == :finished}>
       <Room/>
       <Dial/>

@@ -12,6 +12,7 @@ import ./words
 
 live saved = storage.slot("studio", Studio())
 
+pub live is_save_unreadable = @saved.is_unreadable
 pub live recipe = @saved.value.wheel
 pub live shelf = @saved.value.shelf
 pub live pot = @recipe.pot()

@@ -130,7 +130,18 @@ test "however a save is damaged, its shelf either shows or is said to be unreada
   ]
   for (sound, damaged) in damages {
     tab.store(:local, "studio", first_release_save.replace(sound, damaged))
+    tab.reload()
     is_told = tab.has_text(css("body"), "Your saved pots couldn’t be read")
     expect tab.count(css(".shelf li")) == if is_told { 0 } else { 2 }
   }
+}
+
+test "a tab that's open when the save becomes unreadable says so, and keeps the pots that it had" {
+  tab = open_studio()
+  tab.store(:local, "studio", first_release_save)
+  tab.store(:local, "studio", "\{")
+  expect tab.has_text(css("body"), "Your saved pots couldn’t be read")
+  tab.click("Hint")
+  tab.reload()
+  expect tab.count(css(".shelf li")) == 2 and tab.stored(:local, "studio.unread") == "\{"
 }
