@@ -11,7 +11,10 @@ import ./readings { Readings }
 import ./room { Room }
 import ./shelf { Shelf }
 import ./sound
+import ./speaker { BrowserSpeaker, Speaker }
 import ./studio { Studio }
+
+with Speaker = BrowserSpeaker {}
 
 // Only the shelf, which asks first, can smash a pot.
 claim never uses Studio.discard except [Shelf]

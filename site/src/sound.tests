@@ -1,0 +1,35 @@
+import test_tabs
+import ./player { almost_a_vase, open_studio, open_with, play }
+
+// It holds the notes that have been played.
+shared type FakeSpeaker { notes: List<Note> = [] }
+
+FakeSpeaker is Speaker {
+  fn play(edit self, notes: [Note]) { @notes.extend(notes) }
+}
+
+with test_tabs, Speaker = FakeSpeaker {}
+
+test "each letter sounds in turn, and heavier ones are lower" {
+  tab = open_studio()
+  play(tab, "qat rim")
+  expect Speaker.notes.map(note => note.pitch) == [293.7, 587.3, 196.0]
+  expect Speaker.notes.map(note => note.delay.to_fixed(2)) == ["0.00", "0.09", "0.18"]
+}
+
+test "a finished pot ends on rising notes, and a collapsed one on falling notes" {
+  (word, ending): (Text, List<F64>) =
+    each(("glaze", [392.0, 523.3, 659.3, 784.0, 1046.5]), ("mammoth", [147.0, 123.0, 98.0, 73.0]))
+  play(open_with("vase", almost_a_vase), word)
+  expect Speaker.notes[word.size..].map(note => note.pitch) == ending
+}
+
+test "a word that's played with the sound off is silent" {
+  tab = open_studio()
+  tab.click("Sound")
+  play(tab, "clay")
+  expect Speaker.notes.is_empty()
+  tab.click("Sound")
+  play(tab, "kiln")
+  expect Speaker.notes.size == 4
+}
