@@ -1,11 +1,12 @@
 import test_tabs
 import ./player { almost_a_vase, open_studio, open_with, play }
 
-// It holds the notes that have been played.
+// It holds the notes that have been played since it was last hushed.
 shared type FakeSpeaker { notes: List<Note> = [] }
 
 FakeSpeaker is Speaker {
   fn play(edit self, notes: [Note]) { @notes.extend(notes) }
+  fn hush(edit self) { @notes.clear() }
 }
 
 with test_tabs, Speaker = FakeSpeaker {}
@@ -32,4 +33,12 @@ test "a word that's played with the sound off is silent" {
   tab.click("Sound")
   play(tab, "kiln")
   expect Speaker.notes.size == 4
+}
+
+test "turning the sound off cuts a fanfare short" {
+  tab = open_with("vase", almost_a_vase)
+  play(tab, "glaze")
+  expect Speaker.notes.size == 10
+  tab.click("Sound")
+  expect Speaker.notes.is_empty()
 }
