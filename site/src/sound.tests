@@ -1,4 +1,5 @@
 import test_tabs
+import ./examples { example }
 import ./player { almost_a_vase, open_studio, open_with, play }
 
 // It holds the notes that have been played since it was last hushed.
@@ -41,4 +42,24 @@ test "turning the sound off cuts a fanfare short" {
   expect Speaker.notes.size == 10
   tab.click("Sound")
   expect Speaker.notes.is_empty()
+}
+
+type Step = play_a_word | toggle_here | toggle_elsewhere
+
+test "nothing sounds while the button says that the sound is off, however it came to" {
+  set_time_limit(2m)
+  tab = open_with("bowl", "")
+  var is_wanted = true, unplayed = example(:bowl).words.reversed()
+  for first in Step.all {
+    for step in Step.all.flat_map(second => [first, second]) {
+      if step == :play_a_word { play(tab, unplayed.pop() else panic("there are words left")) }
+      if step == :toggle_here { tab.click("Sound") }
+      if step == :toggle_elsewhere { tab.store(:local, "muted", "{is_wanted}") }
+      if step != :play_a_word { is_wanted = not is_wanted }
+
+      expect tab.attribute("Sound", "aria-pressed") == "{is_wanted}"
+      if not is_wanted { expect Speaker.notes.is_empty() }
+      if is_wanted and step == :play_a_word { expect not Speaker.notes.is_empty() }
+    }
+  }
 }
