@@ -83,8 +83,8 @@ hint. These are proved:
 - The page, whose tests read back its figures and sample pixels of its canvases. They see that the
   lettering, the numbers on the dial and the wheel, and the saved picture differ where they should,
   but can't read them.
-
-Nothing checks the sounds, or that muting silences them.
+- The notes that a word plays, and that muting stops them. Those tests listen to a fake speaker, so
+  no test hears the browser's own.
 
 ## Where the brief is silent
 
@@ -111,6 +111,7 @@ It's all in site/src.
 | The rules | surd, letters, lean, clay, words, forms, pot, hint, deal, grade |
 | What's saved | recipe, glazes, studio |
 | The pictures | paint, shape, motion, surface, pot_picture, wheel_picture, dial_picture |
+| The sound | sound chooses the notes, and speaker plays them |
 | The page | game has its state, phrases its wording, and app puts the views together |
 
 The page uses Stet's look, icons, dialogs, toasts, combobox and gestures. It leaves out

@@ -15,6 +15,13 @@ pub live is_on = not @muted.value
 
 pub fn toggle() { @muted.set(@is_on) }
 
+// Notes are scheduled ahead, and another tab can turn the sound off too.
+task keep_quiet {
+  run while not @is_on
+
+  Speaker.hush()
+}
+
 // `stage` is what the word has brought the pot to.
 pub fn play_word(word: Str, stage: Stage) {
   if not @is_on { return }

@@ -6,6 +6,7 @@ pub data Note { pitch: F64, delay: F64, length: F64 }
 
 pub port Speaker {
   play(notes: [Note])
+
   // Stops the notes that are sounding, and those that are still to come.
   hush()
 }
