@@ -9,15 +9,15 @@ import ./help { HelpDialog }
 import ./new_pot { NewPotDialog }
 import ./readings { Readings }
 import ./room { Room }
-import ./shelf { Shelf }
+import ./shelf { Shelf, ask_to_discard }
 import ./sound
 import ./speaker { BrowserSpeaker, Speaker }
 import ./studio { Studio }
 
 with Speaker = BrowserSpeaker {}
 
-// Only the shelf, which asks first, can smash a pot.
-claim never uses Studio.discard except [Shelf]
+// A pot can only be smashed by way of the question.
+claim never uses Studio.discard except [ask_to_discard]
 
 view Page() {
   var is_choosing = false

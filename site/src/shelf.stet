@@ -21,21 +21,20 @@ pub view Shelf() {
   </section>
 }
 
+pub fn ask_to_discard(number: Int, take name: Text) {
+  if await dialog.confirm(
+    "Smash {name.lower_ascii()}?",
+    detail: "It can’t be mended.",
+    accept: "Smash it",
+    is_destructive: true,
+  ) {
+    game.discard(number)
+  }
+}
+
 view ShelvedPot(piece: Piece) {
   live name = "{piece.recipe.glaze.title} {piece.recipe.form.name} no. {piece.number}"
   live pot = piece.recipe.pot()
-
-  fn ask_to_discard() {
-    number = piece.number
-    if await dialog.confirm(
-      "Smash {@name.lower_ascii()}?",
-      detail: "It can’t be mended.",
-      accept: "Smash it",
-      is_destructive: true,
-    ) {
-      game.discard(number)
-    }
-  }
 
   <li>
     <Portrait class="picture" recipe={piece.recipe}/>
@@ -49,7 +48,11 @@ view ShelvedPot(piece: Piece) {
         recipe={piece.recipe}
         label="Picture"
       />
-      <button class="ghost small" aria-label="Smash {@name}" on.click={await ask_to_discard()}>
+      <button
+        class="ghost small"
+        aria-label="Smash {@name}"
+        on.click={await ask_to_discard(piece.number, @name)}
+      >
         <Icon name={icons.hammer}/>
         "Smash"
       </button>
