@@ -66,7 +66,8 @@ hint. These are proved:
   negative. That's tested against floats, and on close calls.
 - They're about the rules' functions. That the page calls them with the right pot and word, saves
   what they give and nothing else, and shows it, is tested. The compiler checks that only
-  `ask_to_discard` can smash a pot, and a test checks that it waits for a yes.
+  `ask_to_discard` can smash a pot, and a test checks that it waits for a yes. The compiler also
+  checks that no handler makes an empty studio, which could replace the saved one.
 - A save may have been edited by hand, so the shelf's numbers are checked each time that one is read.
   If they don't rise, or pass the count of shelved pots, the page says that it can't read the save,
   and starts afresh, or keeps what it had if it was already open. The next save puts the old text

@@ -19,6 +19,9 @@ with Speaker = BrowserSpeaker {}
 // A pot can only be smashed by way of the question.
 claim never uses Studio.discard except [ask_to_discard]
 
+// The shelf's claims are about a studio's methods, so nothing may swap in an empty one.
+claim never uses Studio.new except [game.saved]
+
 view Page() {
   var is_choosing = false
   var is_reading_help = false
