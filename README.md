@@ -11,6 +11,23 @@ until it's tall enough, and it's fired with your words all over it.
 
 It's written in Stet, whose pages are experimental. It has only been tried in Chromium.
 
+## Open questions for the owner
+
+The brief doesn't settle these.
+
+- **Should saves outlast a crash?** A browser that's killed can lose its last minute of saves. With
+  `area: :unsent` it wouldn't, but old saves would have to be moved there, and after a rollback the
+  old page wouldn't see what had been made since.
+- **Should scrapping a pot ask first?** After a collapse, Start again scraps a pot that could have
+  been mended, in one click. New pot shows a warning, but Enter twice gets past it. Neither can be
+  undone. They could ask, as a smash does.
+- **Should the tray always have a safe word?** If no word brings the pot within half its limit, all
+  twelve are drawn blindly, and they may all topple it. Dealing the best ones would be a free hint.
+- **Should a save with bad shelf numbers be repaired?** Only editing by hand makes one. Today none of
+  it is read, and if its count is the largest Int, a finished pot can't be shelved.
+- **How large may the shelf get?** All its pots are drawn as the page opens, which without a GPU takes
+  about 3 seconds for 100 vases. It could show the newest, and the rest on request.
+
 ## Playing
 
 Type a word or pick one from the tray, and the dial shows where its letters would land and the lean
@@ -60,8 +77,8 @@ hint. These are proved:
 
 ### Where the proofs stop
 
-- They're about calls that return. That nothing overflows is tested, on a coil more lopsided than
-  any pot's.
+- They're about calls that return. That the lean doesn't overflow is tested, on a coil more lopsided
+  than any pot's.
 - They take one definition as given: a + b√3 is at least 0 when the term with the larger square isn't
   negative. That's tested against floats, and on close calls.
 - They're about the rules' functions. That the page calls them with the right pot and word, saves
@@ -80,7 +97,7 @@ hint. These are proved:
 - Grading, and the figures that are shown, which use floats. Those, the hints and whole sessions are
   compared with plain trigonometry.
 - That the tray has twelve words, of which three leave the pot within half its limit if that many can.
-- Saving and loading, with an old save and with two tabs.
+- Saving and loading, with an old save, damaged ones, two tabs, and a tab that has missed a save.
 - The page, whose tests read back its figures and sample pixels of its canvases. They see that the
   lettering, the numbers on the dial and the wheel, and the saved picture differ where they should,
   but can't read them.
