@@ -41,3 +41,14 @@ test "a tab that's behind does nothing to a pot that it hasn't shown, and catche
     expect tab.has_text(css("body"), "The pot has changed in another tab")
   }
 }
+
+test "a tab that can't save isn't taken to be behind" {
+  tab = open_with("vase", "CLAY")
+  tab.set_storage_full(true)
+  player.play(tab, "kiln mammoth")
+  tab.click("Mend it")
+  expect reading(tab, "#height") == "8 of 120 letters"
+  player.play(tab, "mammoth")
+  tab.click("Start again")
+  expect reading(tab, "#height") == "0 of 120 letters"
+}
