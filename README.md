@@ -22,7 +22,8 @@ The brief doesn't settle these.
   been mended, in one click. New pot shows a warning, but Enter twice gets past it. Neither can be
   undone. They could ask, as a smash does.
 - **Should the tray always have a safe word?** If no word brings the pot within half its limit, all
-  twelve are drawn blindly, and they may all topple it. Dealing the best ones would be a free hint.
+  twelve are drawn blindly. After HAS SCULPT YOUR DANDELION on a vase, they often all topple it.
+  Dealing the best ones would be a free hint.
 - **Should a save with bad shelf numbers be repaired?** Only editing by hand makes one. Today none of
   it is read, and if its count is the largest Int, a finished pot can't be shelved.
 - **How large may the shelf get?** All its pots are drawn as the page opens, which without a GPU takes
@@ -96,7 +97,8 @@ hint. These are proved:
 - Each form's height and limit.
 - Grading, and the figures that are shown, which use floats. Those, the hints and whole sessions are
   compared with plain trigonometry.
-- That the tray has twelve words, of which three leave the pot within half its limit if that many can.
+- That the tray has twelve words, of which three leave the pot within half its limit, if that many
+  can.
 - Saving and loading, with an old save, damaged ones, two tabs, and a tab that has missed a save.
 - The page, whose tests read back its figures and sample pixels of its canvases. They see that the
   lettering, the numbers on the dial and the wheel, and the saved picture differ where they should,
@@ -110,8 +112,9 @@ hint. These are proved:
 - A word that would topple the pot can be played, and topples it even if it reaches the top.
 - A tie for the hint goes to the word that's first in the alphabet. Hints are free, but counted.
 - A collapsed pot can be mended. That takes its last word off, and leaves a seam of gold.
-- Tabs share one pot. If a tab has missed another's save, its buttons only catch up, and say so. A
-  word is played all the same, on the newest pot, since a mend can take back one that topples it.
+- Tabs share one pot. If a tab has missed another's save, a hint, a mend, a glaze or a new pot only
+  brings it up to date, and says so. A word is played all the same, on the newest pot, since a mend
+  can take back one that topples it.
 - The plain foot and lip are only drawn, and weigh nothing.
 - A pot gets three stars if its average lean is within a third of the limit, and two if it's within
   three fifths. A figure is never rounded across one of those lines, or across the limit.
