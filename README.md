@@ -11,24 +11,6 @@ until it's tall enough, and it's fired with your words all over it.
 
 It's written in Stet, whose pages are experimental. It has only been tried in Chromium.
 
-## Open questions for the owner
-
-The brief doesn't settle these.
-
-- **Should saves outlast a crash?** A browser that's killed can lose its last minute of saves. With
-  `area: :unsent` it wouldn't, but old saves would have to be moved there, and after a rollback the
-  old page wouldn't see what had been made since.
-- **Should scrapping a pot ask first?** After a collapse, Start again scraps a pot that could have
-  been mended, in one click. New pot shows a warning, but Enter twice gets past it. Neither can be
-  undone. They could ask, as a smash does.
-- **Should the tray always have a safe word?** If no word brings the pot within half its limit, all
-  twelve are drawn blindly. After HAS SCULPT YOUR DANDELION on a vase, they often all topple it.
-  Dealing the best ones would be a free hint.
-- **Should a save with bad shelf numbers be repaired?** Only editing by hand makes one. Today none of
-  it is read, and if its count is the largest Int, a finished pot can't be shelved.
-- **How large may the shelf get?** All its pots are drawn as the page opens, which without a GPU takes
-  about 3 seconds for 100 vases. It could show the newest, and the rest on request.
-
 ## Playing
 
 Type a word or pick one from the tray, and the dial shows where its letters would land and the lean
@@ -38,6 +20,18 @@ use the left and right arrows.
 
 **New pot** offers four forms, and working by eye, which hides the forecast. A finished pot gets a
 grade and a glaze, and can be saved as a picture. The wheel and the shelf are kept in the browser.
+
+**Scrapping asks first.** Start again, and Start in New pot, ask before they scrap an unfinished pot
+of 12 letters or more, counting a word that toppled it. The question opens on Keep it, and that or
+Escape leaves the pot and the word in hand as they were. If another tab has changed the wheel since
+the question opened, a yes scraps nothing, and the page says that the pot has changed.
+
+**The tray always has a way on,** if there is one. Three of its twelve words leave the lean within
+half the limit. Where fewer than three unused words do, it has all of those, and makes up the three
+with words that leave the pot standing, as far as there are any. They're drawn by chance, so they
+aren't a free hint.
+
+A pot with more letters than its form needs gives its height as just "121 letters".
 
 | Form | Letters to finish | Limit |
 |-|-:|-:|
@@ -122,6 +116,14 @@ hint. These are proved:
   their words, so taking a word out of site/src/words.txt would cut short the pots that use it, and
   a test fails. To add a word, put it in `added_words` in words.tests too, and update the count here
   and in app.tests.
+
+## Limits
+
+- A browser that's killed can lose its latest saves, up to about a minute of them.
+- A save with bad shelf numbers, which only editing by hand makes, isn't repaired. None of it is
+  read, and if its count is the largest Int, a finished pot can't be shelved.
+- A very large shelf is slow to open, since all its pots are drawn. Without a GPU, 100 vases take
+  about 3 seconds.
 
 ## The code
 
