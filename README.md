@@ -69,6 +69,7 @@ hint. These are proved:
 - **Only a smash takes a pot off the shelf, and it takes only that one.** No two pots share a number,
   and a smashed pot's number isn't given out again.
 - **The tray only deals unused words from the list.**
+- **If any unused word would leave the pot standing, the tray has one that does.**
 
 ### Where the proofs stop
 
@@ -92,7 +93,7 @@ hint. These are proved:
 - Grading, and the figures that are shown, which use floats. Those, the hints and whole sessions are
   compared with plain trigonometry.
 - That the tray has twelve words, of which three leave the pot within half its limit, if that many
-  can.
+  can, and that otherwise the three are made up by chance with words that stand.
 - Saving and loading, with an old save, damaged ones, two tabs, and a tab that has missed a save.
 - The page, whose tests read back its figures and sample pixels of its canvases. They see that the
   lettering, the numbers on the dial and the wheel, and the saved picture differ where they should,

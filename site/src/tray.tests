@@ -23,6 +23,20 @@ test "Other words deals again, and leaves the pot alone" {
   expect reading(tab, "#lean b") == "11.7"
 }
 
+test "every tray has a way on, even where only ten words would leave the pot standing" {
+  tab = open_with("vase", "HAS SCULPT YOUR DANDELION")
+  var has_lacked_the_hint = false
+  for _ in 0..8 {
+    tray = tab.texts(css(".tray button")).map(text => text.words().list().join(""))
+    expect Set.of(tray).size == 12
+    expect tray.count(word => plain_lean("HASSCULPTYOURDANDELION{word}") <= 15.0) >= 3
+    if not tray.has("HIPPOPOTAMUS") { has_lacked_the_hint = true }
+    tab.click("Other words")
+  }
+
+  expect has_lacked_the_hint
+}
+
 test "the hint is the word that leaves the smallest lean, and Enter plays it" {
   tab = open_studio()
   play(tab, "clay")
