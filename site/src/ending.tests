@@ -32,6 +32,18 @@ test "a word that reaches the top but passes the limit doesn't finish the pot" {
   expect tab.is_visible("The vase has collapsed")
 }
 
+test "a pot with more letters than it needs gives just their number, standing or fallen" {
+  (word, heading, height) = each(
+    ("GLAZE", "A steady vase", "121 letters"),
+    ("MUMMY", "The vase has collapsed", "121 letters"),
+    ("MOON", "The vase has collapsed", "120 of 120 letters"),
+  )
+  tab = open_with("vase", almost_a_vase)
+  expect reading(tab, "#height") == "116 of 120 letters"
+  play(tab, word)
+  expect tab.is_visible(heading) and reading(tab, "#height") == height
+}
+
 test "a finished pot is graded, and owns up to its hints and mends" {
   tab = open_with("vase", almost_a_vase)
   tab.double_click("Hint")

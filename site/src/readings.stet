@@ -17,7 +17,11 @@ pub view Readings() {
       </div>
       <div>
         <dt>{form.title}</dt>
-        <dd id="height"><b>"{placed}"</b>" of {form.letters_needed()} letters"</dd>
+        <dd id="height">
+          <b>"{placed}"</b>
+          if placed <= form.letters_needed() { " of {form.letters_needed()}" }
+          " letters"
+        </dd>
       </div>
     </dl>
     <progress aria-label="Height" max={form.letters_needed()} value={placed}></progress>
