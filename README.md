@@ -66,6 +66,9 @@ hint. These are proved:
   each height.
 - **Starting a new pot shelves the last one if it was finished,** and otherwise leaves the shelf alone.
   The new pot has no words, hints or mends, and the default glaze.
+- **Starting does nothing to an unfinished pot of 12 letters or more.** That takes a scrap, which
+  goes ahead exactly when the wheel holds the unfinished pot that it names, with the same words,
+  hints and mends. A scrap leaves the shelf alone.
 - **Only a smash takes a pot off the shelf, and it takes only that one.** No two pots share a number,
   and a smashed pot's number isn't given out again.
 - **The tray only deals unused words from the list.**
@@ -79,8 +82,9 @@ hint. These are proved:
   negative. That's tested against floats, and on close calls.
 - They're about the rules' functions. That the page calls them with the right pot and word, saves
   what they give and nothing else, and shows it, is tested. The compiler checks that only
-  `ask_to_discard` can smash a pot, and a test checks that it waits for a yes. The compiler also
-  checks that no handler makes an empty studio, which could replace the saved one.
+  `ask_to_discard` can smash a pot, and only `ask_to_scrap` can call the scrap. That each waits for
+  a yes, and names the pot that it asked about, is tested. The compiler also checks that no handler
+  makes an empty studio, which could replace the saved one.
 - A save may have been edited by hand, so the shelf's numbers are checked each time that one is read.
   If they don't rise, or pass the count of shelved pots, the page says that it can't read the save,
   and starts afresh, or keeps what it had if it was already open. The next save puts the old text
@@ -110,6 +114,8 @@ hint. These are proved:
 - Tabs share one pot. If a tab has missed another's save, a hint, a mend, a glaze or a new pot only
   brings it up to date, and says so. A word is played all the same, on the newest pot, since a mend
   can take back one that topples it.
+- If a tab misses every save while another scraps its pot and makes one that's the same in every
+  way, it can't tell the two apart, and a yes scraps the new one.
 - The plain foot and lip are only drawn, and weigh nothing.
 - A pot gets three stars if its average lean is within a third of the limit, and two if it's within
   three fifths. A figure is never rounded across one of those lines, or across the limit.

@@ -19,6 +19,9 @@ with Speaker = BrowserSpeaker {}
 // A pot can only be smashed by way of the question.
 claim never uses Studio.discard except [ask_to_discard]
 
+// An unfinished pot of 12 letters or more can only be scrapped by way of its question.
+claim never uses Studio.scrap except [game.ask_to_scrap]
+
 // The shelf's claims are about a studio's methods, so nothing may swap in an empty one.
 claim never uses Studio.new except [game.saved]
 

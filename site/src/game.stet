@@ -1,16 +1,18 @@
 // The page's state: the pot on the wheel, and the word in the player's hand.
 import storage
+import widgets/dialog
 import widgets/toasts
 import ./forms { Form }
 import ./glazes { Glaze }
 import ./hint
 import ./lean { Lean, position_count }
 import ./phrases
+import ./recipe { Recipe }
 import ./sound
 import ./studio { Studio }
 import ./words
 
-live saved = storage.slot("studio", Studio())
+live saved = storage.slot("studio", Studio(), on.outside_change: forget_changed_pot())
 
 pub live is_save_unreadable = @saved.is_unreadable
 pub live recipe = @saved.value.wheel
@@ -60,11 +62,12 @@ fn change_shown_pot(make_change: pure fn(edit Studio)) -> ignorable Bool {
     true
   })
 
-  if not is_current {
-    toasts.show("The pot has changed in another tab. Here it is now.")
-  }
-
+  if not is_current { say_pot_has_changed() }
   is_current
+}
+
+fn say_pot_has_changed() {
+  toasts.show("The pot has changed in another tab. Here it is now.")
 }
 
 pub fn hold_hint() {
@@ -84,8 +87,46 @@ pub fn mend() { change_shown_pot(it => it.wheel.mend()) }
 
 pub fn glaze_with(glaze: Glaze) { change_shown_pot(it => it.wheel.glaze = glaze) }
 
+// The pot that the latest question was about, until another tab changes the wheel. Even if that tab
+// goes on to play the same words, they make another pot.
+var asked_about: Recipe? = none
+
+fn forget_changed_pot() {
+  if @asked_about != @recipe { @asked_about = none }
+}
+
+// This is an action so that the question stays, even if the button that asked it has gone.
+pub action ask_to_scrap(form: Form, is_by_eye: Bool) {
+  skip if running
+
+  @asked_about = @recipe
+  is_agreed = await dialog.confirm(
+    "Scrap this {@recipe.form.name}?",
+    detail: "It can’t be brought back.",
+    accept: "Scrap it",
+    decline: "Keep it",
+    is_destructive: true,
+  )
+
+  if not is_agreed { return }
+  agreed_to = copy @asked_about
+  if agreed_to is some(old_pot) and @saved.change(it => it.scrap(old_pot, form, is_by_eye)) {
+    hold("")
+  } else {
+    say_pot_has_changed()
+  }
+
+  invite_typing()
+}
+
 pub fn start(form: Form, is_by_eye: Bool) {
+  if @pot.needs_yes_to_scrap() {
+    ask_to_scrap(form, is_by_eye)
+    return
+  }
+
   if change_shown_pot(it => it.start(form, is_by_eye)) { hold("") }
+  invite_typing()
 }
 
 pub fn start_again() { start(@recipe.form, @recipe.is_by_eye) }

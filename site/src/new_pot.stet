@@ -14,7 +14,6 @@ pub view NewPotDialog(on.close) {
       on.submit={
         game.start(@form, @is_by_eye)
         on.close()
-        game.invite_typing()
       }
     >
       <h2>"What will you make?"</h2>

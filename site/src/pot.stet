@@ -4,6 +4,8 @@ import ./forms { Form }
 import ./lean { Lean }
 import ./words
 
+const fewest_letters_to_ask_about = 12
+
 pub type Stage = growing | finished | collapsed
 pub type Refusal = pot_is_over | not_listed | already_used
 
@@ -50,6 +52,13 @@ pub fn Pot.stage(self) -> Stage {
 
   if @clay.lean.passes(@form.limit) { return :collapsed }
   if @clay.letters.size >= @form.letters_needed() { :finished } else { :growing }
+}
+
+// A smaller pot can go without a question, since beginners often topple one in a word or two.
+pub fn Pot.needs_yes_to_scrap(self) -> Bool {
+  claim result == (@stage() != :finished and letters_of(@coils).size >= 12)
+
+  @stage() != :finished and @clay.letters.size >= fewest_letters_to_ask_about
 }
 
 pub fn Pot.has_used(self, word: Str) -> Bool {

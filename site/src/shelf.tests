@@ -70,9 +70,11 @@ test "an old save opens as it was left, and each shelved pot shows its own words
 }
 
 test "an unfinished or collapsed pot isn't shelved" {
-  tab = open_with("vase", each(almost_a_vase, "MAMMOTH"))
-  tab.click("New pot")
-  tab.click("Start")
+  (text, buttons): (Str, List<Text>) =
+    each((almost_a_vase, ["New pot", "Start", "Scrap it"]), ("MAMMOTH", ["New pot", "Start"]))
+  tab = open_with("vase", text)
+  for button in buttons { tab.click(button) }
+  expect reading(tab, "#height") == "0 of 120 letters"
   expect tab.is_visible("A finished pot comes here when you start the next one.")
 }
 

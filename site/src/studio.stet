@@ -24,7 +24,11 @@ pub Studio is Json
 
 pub fn Studio.new() -> Studio { Studio {} }
 
+// Does nothing to a pot that needs a yes, which has to go by `scrap`.
 pub fn Studio.start(edit self, form: Form, is_by_eye: Bool) {
+  spec is_refused = (old @wheel).pot().needs_yes_to_scrap()
+  claim if is_refused { identical(self, old self) }
+
   // Starting a pot never loses a finished one, and never shelves any other.
   claim if (old @wheel).pot().stage() == :finished {
     @shelf == old @shelf + [Piece { number: @shelved_count, recipe: old @wheel }]
@@ -36,15 +40,36 @@ pub fn Studio.start(edit self, form: Form, is_by_eye: Bool) {
   claim @shelved_count == old @shelved_count + (@shelf.size - (old @shelf).size)
 
   // Nothing of the last pot is carried over.
-  claim @wheel.form == form and @wheel.is_by_eye == is_by_eye and @wheel.glaze == :celadon
-  claim @wheel.words.is_empty() and @wheel.hints.is_empty() and @wheel.mends.is_empty()
+  claim if not is_refused { is_bare(@wheel, form, is_by_eye) }
 
-  if @wheel.pot().stage() == :finished {
+  pot = @wheel.pot()
+  if pot.needs_yes_to_scrap() { return }
+  if pot.stage() == :finished {
     @shelved_count += 1
     @shelf.push(Piece { number: @shelved_count, recipe: @wheel })
   }
 
   @wheel = Recipe { form, is_by_eye }
+}
+
+// Starts a new pot in place of the one that the player was asked about, if that's on the wheel.
+pub fn Studio.scrap(edit self, asked_about: Recipe, form: Form, is_by_eye: Bool) -> Bool {
+  claim result == (old @wheel == asked_about and asked_about.pot().stage() != :finished)
+  claim if result { is_bare(@wheel, form, is_by_eye) } else { identical(self, old self) }
+  claim @shelf == old @shelf and @shelved_count == old @shelved_count
+
+  if @wheel != asked_about or asked_about.pot().stage() == :finished { return false }
+  @wheel = Recipe { form, is_by_eye }
+  true
+}
+
+spec fn is_bare(wheel: Recipe, form: Form, is_by_eye: Bool) -> Bool {
+  wheel.form == form
+    and wheel.is_by_eye == is_by_eye
+    and wheel.glaze == :celadon
+    and wheel.words.is_empty()
+    and wheel.hints.is_empty()
+    and wheel.mends.is_empty()
 }
 
 pub fn Studio.discard(edit self, number: Int) {

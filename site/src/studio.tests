@@ -41,7 +41,15 @@ test is_readable {
   1, 2, 1 => false
 }
 
-type Step = play(u16) | play_hint | mend | finish | start(Form) | smash(u8) | glaze(Glaze)
+type Step =
+  | play(u16)
+  | play_hint
+  | mend
+  | finish
+  | start(Form, is_agreed: Bool)
+  | smash(u8)
+  | glaze(Glaze)
+
 type Steps = List<Step> where it.size <= 30
 
 // The game as README.md gives it, with none of the real code's arithmetic.
@@ -78,8 +86,15 @@ test "any session, saved and read back at each step, agrees with a plain game" (
         studio.wheel.mend()
         if plain.has_fallen() { _ = plain.played.pop() }
       }
-      :start(form) => {
+      :start(form, is_agreed) => {
+        asked_about = copy studio.wheel
         studio.start(form, false)
+        if plain.played.join("").size >= 12 and (plain.has_fallen() or not plain.is_tall()) {
+          expect studio.wheel == asked_about
+          if not is_agreed { continue }
+          expect studio.scrap(asked_about, form, false)
+        }
+
         if plain.is_tall() and not plain.has_fallen() {
           made += 1
           shelf.push((made, plain))
