@@ -10,6 +10,12 @@
   --clay: #d98452;
   --line: #45342a;
   --raised: #2a1f19;
+  --completions-height: 2.5rem;
+}
+
+/* Stet's look makes options taller for a finger. */
+@media (pointer: coarse) {
+  :root { --completions-height: 3.25rem }
 }
 
 body { background: #1a1310 }
@@ -24,7 +30,7 @@ h1 { font-size: 1.75rem; font-weight: 500 }
 h2 { font: 500 1.4rem var(--serif) }
 
 main {
-  --dial: clamp(15rem, 100dvh - 29rem, 22rem);
+  --dial: clamp(15rem, 100dvh - 29rem - var(--completions-height), 22rem);
   display: grid;
   grid-template:
     "room dial readings" auto
@@ -34,7 +40,14 @@ main {
 }
 
 /* The completions are kept to one row, so that they never have to open over the dial. */
-.completions [role="listbox"] { grid-auto-flow: column; grid-auto-columns: max-content; overflow-x: auto }
+.completions [role="listbox"] {
+  grid-auto-flow: column;
+  grid-auto-columns: max-content;
+  max-height: var(--completions-height);
+  overflow: auto hidden;
+  scrollbar-width: thin;
+}
+
 .completions [role="option"] { font: 600 0.95rem var(--serif); letter-spacing: 0.05em }
 
 /* On a narrow screen, the pot and the dial share the top, so both show while a word is chosen. */

@@ -102,6 +102,28 @@ test "in a short window, the completions still open below the field" {
   expect options.size == 6 and options.all(option => option.y >= field.y + field.height)
 }
 
+test "the completions leave Other words and Hint in view, and one click on either works" {
+  set_time_limit(2m)
+  (width, height) = each((1280, 800), (390, 664), (320, 664))
+  tab = open_with("vase", "LIP LIFT FIRE TALL LITTLE TILT CLAY WHEEL HAND TURN")
+  tab.resize(width, height)
+
+  // The completions of CON are too long for a phone, so there they scroll.
+  for (start, button) in [("st", "Other words"), ("con", "Other words"), ("st", "Hint")] {
+    tab.type("Your word", start)
+    expect tab.count(role(:option)) > 1
+    (completions, box) = (tab.bounding_box(css("[role=listbox]")), tab.bounding_box(button))
+    expect not completions.overlaps(box) and box.y + box.height <= F64(height)
+
+    before = tab.texts(css(".tray button"))
+    tab.point_at(button, box.width / 2.0, box.height / 2.0)
+    tab.pointer_down()
+    tab.pointer_up()
+    expect (tab.texts(css(".tray button")) != before) == (button == "Other words")
+    expect (tab.value("Your word") != start) == (button == "Hint")
+  }
+}
+
 test "the pot outlasts a reload, and two tabs work on the same one" {
   first = open_studio()
   second = open_studio()

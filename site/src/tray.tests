@@ -75,6 +75,29 @@ test "on a touch screen, a hint doesn't bring up the keyboard" {
   expect tab.value("Your word") == "ENCYCLOPEDIA" and not tab.is_focused("Your word")
 }
 
+test "on a phone, one tap on Other words deals again while completions show" {
+  tab = open_blank_tab()
+  tab.add_touch_screen()
+  tab.set_reduced_motion(true)
+  tab.set_frame_rate(4)
+  tab.resize(390, 664)
+  tab.visit("/")
+  tab.type("Your word", "st")
+  completions = tab.bounding_box(css("[role=listbox]"))
+  for option in tab.bounding_boxes(css("[role=option]")) {
+    expect option.y + option.height <= completions.y + completions.height
+  }
+
+  for button in ["Other words", "Hint"] {
+    box = tab.bounding_box(button)
+    expect not box.overlaps(completions) and box.y + box.height <= 664.0
+  }
+
+  before = tab.texts(css(".tray button"))
+  tab.tap("Other words")
+  expect tab.texts(css(".tray button")) != before and tab.value("Your word") == "st"
+}
+
 test "the lumps under a word in the tray are sized by its letters' weights" {
   tab = open_studio()
   word = tab.attribute(css(".tray button:last-child"), "aria-label") else panic("no words")
