@@ -71,6 +71,11 @@ main {
   main.finished > :is(#dial, .readings) { display: none }
 }
 
+/* On a phone, the goal has a line to itself, under the title and the buttons. */
 @media (max-width: 36rem) {
-  hgroup p { display: none }
+  .page > header { flex-wrap: wrap }
+  .page > header hgroup { display: contents }
+  h1 { flex: 1; margin: 0 }
+  hgroup p { order: 1; width: 100%; margin: 0 }
+  .motto { display: none }
 }

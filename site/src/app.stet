@@ -34,8 +34,8 @@ view Page() {
       <hgroup>
         <h1>"Centering a Pot of Words"</h1>
         <p>
-          "An M is a fat lump of clay. An I is barely a pinch. "
-          "Coil words to the top, and keep the arrow inside the red circle."
+          <span class="motto">"An M is a fat lump of clay. An I is barely a pinch. "</span>
+          <span id="goal">"Coil words to the top, and keep the arrow inside the red circle."</span>
         </p>
       </hgroup>
       <button

@@ -29,6 +29,18 @@ test "the page fits a phone, from the middle of a pot to its end" {
   expect not tab.overflows_horizontally(css("html"))
 }
 
+test "a newcomer sees the goal without scrolling, on a phone too" {
+  (width, height) = each((320, 568), (390, 664), (1280, 800))
+  tab = open_studio()
+  tab.resize(width, height)
+  expect tab.is_visible("Coil words to the top, and keep the arrow inside the red circle.")
+  goal = tab.bounding_box(css("#goal"))
+  expect goal.x >= 0.0 and goal.x + goal.width <= F64(width)
+  expect goal.y >= 0.0 and goal.y + goal.height <= tab.bounding_box(css("main")).y
+  field = tab.bounding_box("Your word")
+  expect field.y + field.height <= F64(height)
+}
+
 test "random use never breaks the page" {
   set_time_limit(3m)
   open_studio().run_random_steps(60)
