@@ -101,7 +101,8 @@ hint. These are proved:
 - Saving and loading, with an old save, damaged ones, two tabs, and a tab that has missed a save.
 - The page, whose tests read back its figures and sample pixels of its canvases. They see that the
   lettering, the numbers on the dial and the wheel, and the saved picture differ where they should,
-  but can't read them.
+  but can't read them. That the letters of the word in hand never overlap or leave the picture is
+  tested on their places, all the way up an example of each form.
 - The notes that a word plays, and that muting stops them. Those tests listen to a fake speaker, so
   no test hears the browser's own.
 
@@ -116,6 +117,8 @@ hint. These are proved:
   can take back one that topples it.
 - If a tab misses every save while another scraps its pot and makes one that's the same in every
   way, it can't tell the two apart, and a yes scraps the new one.
+- The word in hand floats over the pot in a ring that's tipped toward the player, so that each of
+  its letters can be read.
 - The plain foot and lip are only drawn, and weigh nothing.
 - A pot gets three stars if its average lean is within a third of the limit, and two if it's within
   three fifths. A figure is never rounded across one of those lines, or across the limit.

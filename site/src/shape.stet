@@ -106,8 +106,12 @@ pub fn Rope.girth_at(self, place: F64) -> F64 { along_curve(@girths, place + 0.5
 
 pub fn Rope.share_of_height(self, place: F64) -> F64 { (place / @top).clamp(0.0, 1.0) }
 
+pub fn Rope.height_at(self, place: F64) -> F64 {
+  (place + trim_rise).clamp(0.0, @top) / 12.0 * pitch
+}
+
 pub fn Rope.point_at(self, place: F64, pose: Pose) -> Point {
-  height = (place + trim_rise).clamp(0.0, @top) / 12.0 * pitch
+  height = @height_at(place)
   drift = Point { x: along_curve(@drift_x, place + 0.5), y: along_curve(@drift_y, place + 0.5) }
 
   // A fallen pot spreads, buckles, and slides the way that it leaned.

@@ -125,6 +125,25 @@ test "the word that's being tried floats where it would be laid" {
   expect second_turn(tab) != bare and first_turn(tab) == foot
 }
 
+test "each of WHEELBARROW's eleven letters is inked on a bead of its own" {
+  set_time_limit(2m)
+  tab = open_with("vase", "LIP LIFT FIRE TALL LITTLE TILT CLAY WHEEL HAND TURN")
+  tab.resize(1280, 800)
+  tab.type("Your word", "wheelbarrow")
+  wait(1s)
+
+  // These are from a picture in which all eleven could be read.
+  middles = [
+    (438, 310), (420, 256), (370, 216), (300, 202), (230, 216), (179, 256),
+    (161, 310), (179, 365), (230, 405), (300, 419), (370, 405),
+  ]
+  for (x, y) in middles {
+    across = scene_colors(tab, List.filled_by(11, step => x - 10 + 2 * step), [y])
+    expect across.any(color => color.a == 255 and color.r < 130)
+    expect scene_colors(tab, [x], [y - 13, y + 13]).all(color => color.a == 255 and color.r > 200)
+  }
+}
+
 test "a mend leaves a seam of gold" {
   set_time_limit(2m)
   tab = open_with("vase", "LIP MAMMOTH")

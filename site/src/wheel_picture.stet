@@ -1,6 +1,7 @@
 // The scene on the main canvas: the wheel, its pot, and a sketch of what's to come.
 import browser
 import math { tau }
+import ./forms { Form }
 import ./lean { position_count }
 import ./paint { Point, angle_of, disc, line, on_wheel, ring, write }
 import ./pot { Pot }
@@ -25,12 +26,14 @@ pub fn draw_scene(pen: CanvasRenderingContext2D, scene: Scene) {
   pen.translate(scene_width / 2.0, wheel_level)
   draw_wheel(pen, pose.spin)
 
-  zoom = min(520.0 / full_height(pot.form), 1.15)
+  zoom = zoom_for(pot.form)
   pen.scale(zoom, zoom)
   if pot.stage() == :growing { draw_outline(pen, pot) }
   draw_pot(pen, pot, pose, surface)
   draw_held(pen, pot, pose, held)
 }
+
+fn zoom_for(form: Form) -> F64 { min(520.0 / full_height(form), 1.15) }
 
 fn draw_wheel(pen: CanvasRenderingContext2D, spin: F64) {
   pen.fill_style = metal(pen, 42.0, "#3d342e", "#120e0c")
@@ -104,16 +107,36 @@ fn draw_outline(pen: CanvasRenderingContext2D, pot: Pot) {
   pen.set_line_dash(List<Int>())
 }
 
-// The word that the player is trying floats where it would be laid.
+// A letter of the word that the player is trying.
+data Bead { letter: u8, at: Point, radius: F64, is_near: Bool }
+
+fn bead_radius(letter: u8) -> F64 { girth_of(letter) * 0.9 - 2.0 }
+
+// The smallest circle on which twelve of the largest beads don't touch.
+const clear_radius = (bead_radius('M') + 0.5) / angle_of(0.5).sin()
+
+// The word floats in a ring, with each letter over its position. A level ring would be seen almost
+// edge on, and its letters would pile up at the sides. So its front is where the word would be
+// laid, and its back is tipped up. Over a tall pot, it sinks to stay in the picture.
+fn beads_of(pot: Pot, pose: Pose, held: Str) -> List<Bead> {
+  start = F64(pot.clay.letters.size)
+  height = Rope(pot).height_at(start + 6.0)
+  wall = radius_at(pot.form, height)
+  front = wall * tilt - height - 14.0
+  highest = bead_radius('M') + 4.0 - wheel_level / zoom_for(pot.form)
+  middle = max(front - clear_radius, highest + clear_radius)
+
+  List.filled_by(held.size, offset => {
+    way = on_wheel(pose.angle_at(start + F64(offset) + 0.5), 1.0)
+    at = Point { x: way.x * max(wall, clear_radius), y: middle + way.y * clear_radius }
+    Bead { letter: held[offset], at, radius: bead_radius(held[offset]), is_near: way.y >= 0.0 }
+  })
+}
+
 fn draw_held(pen: CanvasRenderingContext2D, pot: Pot, pose: Pose, held: Str) {
   if held.is_empty() { return }
-  rope = Rope(pot)
-  for offset, letter in held.bytes {
-    place = F64(pot.clay.letters.size + offset) + 0.5
-    is_near = pose.angle_at(place).sin() >= 0.0
-    at = rope.point_at(place, pose)
-    radius = girth_of(letter) * 0.9 - 2.0
-    disc(pen, at, radius, if is_near { "#f7c9a0e6" } else { "#b98d68cc" })
-    write(pen, "{Char(letter)}", at, radius * 1.2, "#3a1c0c")
+  for bead in beads_of(pot, pose, held) {
+    disc(pen, bead.at, bead.radius, if bead.is_near { "#f7c9a0" } else { "#d3a67e" })
+    write(pen, "{Char(bead.letter)}", bead.at, bead.radius * 1.2, "#3a1c0c")
   }
 }
