@@ -44,6 +44,46 @@ A pot with more letters than its form needs gives its height as just "121 letter
 |-|-|-|-|-|-|-|-|-|-|
 | Letters | I | J L | F T Y | C E P V | A K S U X Z | D H N O R | B G Q | W | M |
 
+## Commissions
+
+A commission orders heavy words, which may come in any order, among any others. It's **filled** when
+a pot that was started for it finishes with all of them placed. A word that topples the pot isn't
+placed, and a free pot fills nothing. New pot has the book, in which the first two unfilled
+commissions are open, as are all the filled ones.
+
+| Commission | Form | Words |
+|-|-|-|
+| Breakfast | Bowl | HONEY CREAM |
+| Market | Bowl | LEMON MANGO GUMBO |
+| Picnic | Jar | BREAD MEADOW SUMMER |
+| Museum | Jar | MUMMY TOMB CROWN MAMMOTH |
+| Florist | Vase | GARDEN BLOOM BRAMBLE |
+| Stargazer | Vase | MOON COMET SHADOW COSMOS |
+| Sailor | Bottle | WAVE WHALE RAINBOW |
+| Sorcerer | Bottle | WIZARD MAGIC THUNDER STORM |
+
+- **Today's commission** is always open. Its form and three different words follow from the local
+  date alone. Each would topple the bare wheel, and none was ordered the day before. A pot keeps its
+  commission past midnight, and counts for that commission's date.
+- **Each missing word shows the lean that it would leave,** and whether it would topple the pot. If
+  another word is in hand, and would leave the pot growing, that's for straight after it. By eye,
+  it's hidden. A click takes a missing word in hand.
+- **A word that would finish the pot too soon** can be played, but while it's in hand the page says
+  which words it would leave out, even by eye. That pot is graded and shelved as usual.
+- **There are three hints and one mend.** Asking again at the same height is free. Start again begins
+  the same commission, with fresh ones.
+- **The book keeps each commission's best:** most stars, then fewest words. It counts as soon as the
+  pot finishes, and outlasts smashing it. A tie isn't a new best. Each date has its own, and the book
+  shows today's, and how many dates have been filled.
+- The ending, the shelf and the saved picture name the commission, and say whether it was filled.
+
+Three things must always hold:
+
+- A commission is only filled by a pot started for it, finished with all its words, within three
+  hints and one mend.
+- Every commission offered, on any date, can be filled without a hint or a mend.
+- A best is never lost or made worse.
+
 ## The rules, and what's proved
 
 The lean is kept exactly, in numbers of the form a + b√3, so rounding never decides a collapse or a
