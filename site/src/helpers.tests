@@ -1,5 +1,7 @@
 // What several files' tests share.
 import math { tau }
+import time { Date }
+import ./daily { cycle_days }
 import ./forms { Form }
 import ./pot { Pot }
 
@@ -19,4 +21,12 @@ pub fn plain_lean(letters: [u8]) -> F64 {
   }
 
   x.hypot(y)
+}
+
+pub fn date_of(text: Str) -> Date { Date.parse(text) else panic("it's a date") }
+
+// Every date has the daily commission of one of these.
+pub fn one_cycle() -> List<Date> {
+  first = date_of("2027-03-01").day_number()
+  List.filled_by(cycle_days, day => Date.from_day_number(first + day))
 }
