@@ -2,6 +2,10 @@
 import time { Date }
 import ./daily
 import ./forms { Form }
+import ./pot { Pot }
+
+pub const hints_allowed = 3
+pub const mends_allowed = 1
 
 // These are in the order in which the book opens them.
 pub table Entry | title: Str  | form: Form | words: Str {
@@ -29,4 +33,25 @@ pub fn Commission.words(self) -> List<Text> {
     :entry(entry) => entry.words.words().list().map(word => Text(word))
     :daily(date) => daily.words_on(date)
   }
+}
+
+pub fn Commission.missing_from(self, pot: Pot) -> List<Text> {
+  claim every word in result { @words().has(word) and not pot.has_placed(word) }
+  claim every word in @words() { result.has(word) or pot.has_placed(word) }
+
+  @words().filter(word => not pot.has_placed(word))
+}
+
+// What a new pot is started for.
+pub type Job = free(Form) | ordered(Commission)
+
+pub fn Job.form(self) -> Form {
+  match self {
+    :free(form) => form
+    :ordered(commission) => commission.form()
+  }
+}
+
+pub fn Job.commission(self) -> Commission? {
+  if self is :ordered(commission) { commission } else { none }
 }

@@ -2,7 +2,7 @@
 import storage
 import widgets/dialog
 import widgets/toasts
-import ./forms { Form }
+import ./commissions { Job }
 import ./glazes { Glaze }
 import ./hint
 import ./lean { Lean, position_count }
@@ -96,7 +96,7 @@ fn forget_changed_pot() {
 }
 
 // This is an action so that the question stays, even if the button that asked it has gone.
-pub action ask_to_scrap(form: Form, is_by_eye: Bool) {
+pub action ask_to_scrap(job: Job, is_by_eye: Bool) {
   skip if running
 
   @asked_about = @recipe
@@ -110,7 +110,7 @@ pub action ask_to_scrap(form: Form, is_by_eye: Bool) {
 
   if not is_agreed { return }
   agreed_to = copy @asked_about
-  if agreed_to is some(old_pot) and @saved.change(it => it.scrap(old_pot, form, is_by_eye)) {
+  if agreed_to is some(old_pot) and @saved.change(it => it.scrap(old_pot, job, is_by_eye)) {
     hold("")
   } else {
     say_pot_has_changed()
@@ -119,17 +119,17 @@ pub action ask_to_scrap(form: Form, is_by_eye: Bool) {
   invite_typing()
 }
 
-pub fn start(form: Form, is_by_eye: Bool) {
+pub fn start(job: Job, is_by_eye: Bool) {
   if @pot.needs_yes_to_scrap() {
-    ask_to_scrap(form, is_by_eye)
+    ask_to_scrap(job, is_by_eye)
     return
   }
 
-  if change_shown_pot(it => it.start(form, is_by_eye)) { hold("") }
+  if change_shown_pot(it => it.start(job, is_by_eye)) { hold("") }
   invite_typing()
 }
 
-pub fn start_again() { start(@recipe.form, @recipe.is_by_eye) }
+pub fn start_again() { start(@recipe.job(), @recipe.is_by_eye) }
 
 pub fn discard(number: Int) { @saved.change(it => it.discard(number)) }
 

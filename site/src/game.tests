@@ -68,7 +68,7 @@ test "Start again asks about a tall vase, which Enter keeps and Scrap it scraps"
   tab = open_studio()
   var studio = Studio()
   studio.wheel = example(:bowl)
-  studio.start(:vase, false)
+  studio.start(:free(:vase), false)
   for word in almost_a_vase.words() { expect studio.wheel.add(word) }
   tab.store(:local, "studio", json.encode(studio))
 

@@ -1,15 +1,31 @@
 // What several files' tests share.
 import math { tau }
 import time { Date }
+import ./commissions { Commission }
 import ./daily { cycle_days }
 import ./forms { Form }
 import ./pot { Pot }
+import ./recipe { Recipe }
 
 pub fn pot_of(form: Form, text: Str) -> Pot {
   var pot = Pot(form)
   for word in text.words() { pot.add(word) }
   pot
 }
+
+pub fn made_for(commission: Commission, text: Str) -> Recipe {
+  Recipe { form: commission.form(), words: pot_of(commission.form(), text).words(), commission }
+}
+
+pub fn breakfast(text: Str) -> Recipe { made_for(:entry(:breakfast), text) }
+
+// Each of these fills Breakfast. They're named for their stars and their words.
+pub const two_in_8 = "HONEY CREAM APT BUTTERCUP PAY DRIZZLE TRILL HUMMINGBIRD"
+pub const two_in_6 = "HONEY CREAM EVERYTHING CONVERSATION OLIVE GRANDMOTHER"
+pub const three_in_8 = "HONEY CREAM FILL UTILITY ICY JELLYFISH CATERPILLAR REFRIGERATOR"
+
+// These come to 43 letters. CREAM then fills Breakfast, and WHEEL finishes the bowl without it.
+pub const all_but_cream = "HONEY TABLE STILL LIGHT SPOON FIRE SILT BUTTER SOFT"
 
 // The size of the lean by plain trigonometry, with its own copy of the weights from A to Z.
 pub fn plain_lean(letters: [u8]) -> F64 {

@@ -12,7 +12,7 @@ pub view NewPotDialog(on.close) {
   <dialog.Dialog class="new-pot" aria-label="A new pot" on.close={on.close()}>
     <form
       on.submit={
-        game.start(@form, @is_by_eye)
+        game.start(:free(@form), @is_by_eye)
         on.close()
       }
     >

@@ -67,6 +67,13 @@ pub fn Pot.has_used(self, word: Str) -> Bool {
   @coils.any(coil => coil.word == word)
 }
 
+// A word that topples the pot is used, but it isn't placed.
+pub fn Pot.has_placed(self, word: Str) -> Bool {
+  claim result == any coil in @coils { coil.word == word and not coil.lean.passes(@form.limit) }
+
+  @coils.any(coil => coil.word == word and not coil.lean.passes(@form.limit))
+}
+
 // Why the word can't come next, if it can't. A word that would topple the pot is allowed.
 pub fn Pot.refusal(self, word: Str) -> Refusal? {
   claim match result {

@@ -1,4 +1,5 @@
 // What's saved of a pot. The pot itself is always built again from its words, by the rules.
+import ./commissions { Commission, Job, hints_allowed, mends_allowed }
 import ./forms { Form }
 import ./glazes { Glaze }
 import ./pot { Coil, Pot, builds_again }
@@ -11,6 +12,12 @@ pub data Recipe {
   // These hold how many letters the pot had at each hint, and after each mend.
   hints: List<Int> = [],
   mends: List<Int> = [],
+  // A free pot has none.
+  commission: Commission? = none,
+}
+
+pub fn Recipe.job(self) -> Job {
+  if @commission is some(commission) { :ordered(commission) } else { :free(@form) }
 }
 
 // Saved words may have been changed by hand, so this stops at the first that the rules refuse.
@@ -49,27 +56,66 @@ pub fn Recipe.add(edit self, word: Str) -> Bool {
   true
 }
 
+// The form and the allowance are checked too, since a save may have been changed by hand.
+pub fn Recipe.is_filled(self) -> Bool {
+  claim result
+    == (@commission is some(commission)
+      and @form == commission.form()
+      and @pot().stage() == :finished
+      and commission.words().all(word => @pot().words().has(word))
+      and @hints.size <= 3
+      and @mends.size <= 1)
+
+  commission = @commission else return false
+  pot = @pot()
+  pot.stage() == :finished
+    and commission.missing_from(pot).is_empty()
+    and @form == commission.form()
+    and @hints.size <= hints_allowed
+    and @mends.size <= mends_allowed
+}
+
+pub fn Recipe.allows_hint(self) -> Bool {
+  claim result == (@commission is none or @hints.size < 3 or @hints.has(@pot().clay.letters.size))
+
+  @commission is none or @hints.size < hints_allowed or @hints.has(@pot().clay.letters.size)
+}
+
+pub fn Recipe.allows_mend(self) -> Bool {
+  claim result == (@commission is none or @mends.is_empty())
+
+  @commission is none or @mends.size < mends_allowed
+}
+
 // Asking again at the same place gives the same word, so it only counts once.
 pub fn Recipe.count_hint(edit self) {
   spec here = (old self).pot().clay.letters.size
-  claim @hints == if (old @hints).has(here) { old @hints } else { old @hints + [here] }
+  spec is_counted = (old self).allows_hint() and not (old @hints).has(here)
+  claim @hints == if is_counted { old @hints + [here] } else { old @hints }
   claim identical(self, Recipe { ..old self, hints: @hints })
 
+  // Asking for hints never spoils a commission.
+  claim if @commission is not none and (old @hints).size <= 3 { @hints.size <= 3 }
+
   place = @pot().clay.letters.size
-  if not @hints.has(place) { @hints.push(place) }
+  if @allows_hint() and not @hints.has(place) { @hints.push(place) }
 }
 
 // Takes off the word that toppled the pot. A pot that's standing keeps all its words.
 pub fn Recipe.mend(edit self) {
   spec before = (old self).pot()
-  claim if before.stage() != :collapsed { identical(self, old self) }
-  claim if before.stage() == :collapsed { @pot().coils == before.coils[..before.coils.size - 1] }
-  claim if before.stage() == :collapsed { @words == @pot().words() and @pot().stage() == :growing }
-  claim if before.stage() == :collapsed { @mends == old @mends + [@pot().clay.letters.size] }
+  spec is_mended = before.stage() == :collapsed and (old self).allows_mend()
+  claim if not is_mended { identical(self, old self) }
+  claim if is_mended { @pot().coils == before.coils[..before.coils.size - 1] }
+  claim if is_mended { @words == @pot().words() and @pot().stage() == :growing }
+  claim if is_mended { @mends == old @mends + [@pot().clay.letters.size] }
   claim identical(self, Recipe { ..old self, words: @words, mends: @mends })
 
+  // Mending never spoils a commission.
+  claim if @commission is not none and (old @mends).size <= 1 { @mends.size <= 1 }
+
   pot = @pot()
-  if pot.stage() != :collapsed { return }
+  if pot.stage() != :collapsed or not @allows_mend() { return }
   @words.truncate(pot.coils.size - 1)
   proof builds_again(@pot(), pot)
   @mends.push(@pot().clay.letters.size)

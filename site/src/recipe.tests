@@ -1,3 +1,5 @@
+import ./helpers { all_but_cream, breakfast, two_in_6 }
+
 test "saved words count only as far as the rules allow" {
   var recipe = Recipe { words: ["CLAY", each("CLAY", "QQQ"), "KILN"] }
   expect recipe.pot().clay.letters == "CLAY".bytes
@@ -28,4 +30,54 @@ test "a pot that its first word topples is mended to a bare wheel" {
   var recipe = Recipe { words: ["MAMMOTH"] }
   recipe.mend()
   expect recipe.pot() == Pot(:vase) and recipe.mends == [0]
+}
+
+test "a commission is filled by a finished pot with all its words, in any order" {
+  (text, missing, is_filled) = each(
+    ("", "HONEY CREAM", false),
+    ("CREAM", "HONEY CREAM", false),
+    ("HONEY CREAM", "", false),
+    ("HONEY CREAM MUMMY", "", false),
+    (two_in_6, "", true),
+    ("LIP CREAM LILY HONEY", "", false),
+    ("{all_but_cream} CREAM", "", true),
+    ("{all_but_cream} WHEEL", "CREAM", false),
+    ("{all_but_cream} TILT CREAM", "CREAM", false),
+  )
+  recipe = breakfast(text)
+  expect Commission.entry(:breakfast).missing_from(recipe.pot()).join(" ") == missing
+  expect recipe.is_filled() == is_filled
+}
+
+test "the right words fill nothing on a free pot, on another order, or past the allowance" {
+  filled = Recipe { ..breakfast(two_in_6), hints: [0, 5, 10], mends: [5] }
+  expect filled.is_filled()
+  expect not Recipe { ..filled, commission: none }.is_filled()
+  expect not Recipe { ..filled, commission: :entry(:market) }.is_filled()
+  expect not Recipe { ..filled, hints: [0, 5, 10, 20] }.is_filled()
+  expect not Recipe { ..filled, mends: [5, 5] }.is_filled()
+}
+
+test "a commission allows three hints, and the last again at the same height" {
+  var recipe = breakfast("")
+  for word in ["HONEY", "CREAM", "APT"] {
+    for _ in 0..2 {
+      expect recipe.allows_hint()
+      recipe.count_hint()
+    }
+
+    expect recipe.add(word)
+  }
+
+  recipe.count_hint()
+  expect not recipe.allows_hint() and recipe.hints == [0, 5, 10]
+  expect Recipe { ..recipe, commission: none }.allows_hint()
+}
+
+test "a commission allows one mend" {
+  var recipe = breakfast("CREAM")
+  recipe.mend()
+  expect recipe.words.is_empty() and recipe.add("CREAM")
+  recipe.mend()
+  expect recipe.words == ["CREAM"] and recipe.mends == [0]
 }

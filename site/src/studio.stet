@@ -1,6 +1,6 @@
 // All that's saved: the pot on the wheel, and the finished ones on the shelf.
 import json { Json }
-import ./forms { Form }
+import ./commissions { Job }
 import ./recipe { Recipe }
 
 // Pots are numbered in the order that they were shelved.
@@ -25,7 +25,7 @@ pub Studio is Json
 pub fn Studio.new() -> Studio { Studio {} }
 
 // Does nothing to a pot that needs a yes, which has to go by `scrap`.
-pub fn Studio.start(edit self, form: Form, is_by_eye: Bool) {
+pub fn Studio.start(edit self, job: Job, is_by_eye: Bool) {
   spec is_refused = (old @wheel).pot().needs_yes_to_scrap()
   claim if is_refused { identical(self, old self) }
 
@@ -40,7 +40,7 @@ pub fn Studio.start(edit self, form: Form, is_by_eye: Bool) {
   claim @shelved_count == old @shelved_count + (@shelf.size - (old @shelf).size)
 
   // Nothing of the last pot is carried over.
-  claim if not is_refused { is_bare(@wheel, form, is_by_eye) }
+  claim if not is_refused { is_bare(@wheel, job, is_by_eye) }
 
   pot = @wheel.pot()
   if pot.needs_yes_to_scrap() { return }
@@ -49,22 +49,23 @@ pub fn Studio.start(edit self, form: Form, is_by_eye: Bool) {
     @shelf.push(Piece { number: @shelved_count, recipe: @wheel })
   }
 
-  @wheel = Recipe { form, is_by_eye }
+  @wheel = Recipe { form: job.form(), is_by_eye, commission: job.commission() }
 }
 
 // Starts a new pot in place of the one that the player was asked about, if that's on the wheel.
-pub fn Studio.scrap(edit self, asked_about: Recipe, form: Form, is_by_eye: Bool) -> Bool {
+pub fn Studio.scrap(edit self, asked_about: Recipe, job: Job, is_by_eye: Bool) -> Bool {
   claim result == (old @wheel == asked_about and asked_about.pot().stage() != :finished)
-  claim if result { is_bare(@wheel, form, is_by_eye) } else { identical(self, old self) }
+  claim if result { is_bare(@wheel, job, is_by_eye) } else { identical(self, old self) }
   claim @shelf == old @shelf and @shelved_count == old @shelved_count
 
   if @wheel != asked_about or asked_about.pot().stage() == :finished { return false }
-  @wheel = Recipe { form, is_by_eye }
+  @wheel = Recipe { form: job.form(), is_by_eye, commission: job.commission() }
   true
 }
 
-spec fn is_bare(wheel: Recipe, form: Form, is_by_eye: Bool) -> Bool {
-  wheel.form == form
+spec fn is_bare(wheel: Recipe, job: Job, is_by_eye: Bool) -> Bool {
+  wheel.job() == job
+    and wheel.form == job.form()
     and wheel.is_by_eye == is_by_eye
     and wheel.glaze == :celadon
     and wheel.words.is_empty()

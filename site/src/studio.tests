@@ -1,5 +1,6 @@
 import json
 import ./examples { example }
+import ./forms { Form }
 import ./glazes { Glaze }
 import ./helpers { plain_lean }
 import ./hint
@@ -7,7 +8,7 @@ import ./words
 
 fn shelve_a_bowl(edit studio: Studio) {
   studio.wheel = example(:bowl)
-  studio.start(:bowl, false)
+  studio.start(:free(:bowl), false)
 }
 
 test "a smashed pot's number is never given to another" {
@@ -23,9 +24,21 @@ test "a smashed pot's number is never given to another" {
 test "a new pot has none of the last one's hints, mends or glaze" {
   var studio = Studio()
   studio.wheel = Recipe { ..example(:bowl), hints: [4], mends: [8] }
-  studio.start(:jar, true)
+  studio.start(:free(:jar), true)
   expect studio.wheel == Recipe { form: :jar, is_by_eye: true }
   expect studio.shelf[0].recipe.hints == [4] and studio.shelf[0].recipe.mends == [8]
+}
+
+test "starting a commission again gives a bare wheel for it, with fresh hints and mend" {
+  var studio = Studio()
+  studio.start(:ordered(:entry(:picnic)), true)
+  bare = copy studio.wheel
+  expect bare == Recipe { form: :jar, is_by_eye: true, commission: :entry(:picnic) }
+  studio.wheel = Recipe { ..bare, words: ["BREAD"], hints: [0], mends: [0] }
+  studio.start(studio.wheel.job(), true)
+  expect studio.wheel == bare
+  studio.start(:free(:jar), false)
+  expect studio.wheel == Recipe { form: :jar }
 }
 
 // The first and last numbers that a save has on its shelf, and its count of shelved pots.
@@ -88,11 +101,11 @@ test "any session, saved and read back at each step, agrees with a plain game" (
       }
       :start(form, is_agreed) => {
         asked_about = copy studio.wheel
-        studio.start(form, false)
+        studio.start(:free(form), false)
         if plain.played.join("").size >= 12 and (plain.has_fallen() or not plain.is_tall()) {
           expect studio.wheel == asked_about
           if not is_agreed { continue }
-          expect studio.scrap(asked_about, form, false)
+          expect studio.scrap(asked_about, :free(form), false)
         }
 
         if plain.is_tall() and not plain.has_fallen() {
