@@ -1,0 +1,79 @@
+// The best filling of each commission, and which commissions that opens.
+import json { Json }
+import ./commissions { Commission, Entry }
+import ./grade { Grade, grade_of }
+import ./recipe { Recipe }
+
+const open_unfilled_count = 2
+
+pub data Filling {
+  grade: Grade,
+  word_count: Int,
+  // This tells the pot from a later one that ties, since every finished pot is shelved.
+  shelved_before: Int,
+}
+
+pub fn filling_of(recipe: Recipe, shelved_before: Int) -> Filling {
+  pot = recipe.pot()
+  Filling { grade: grade_of(pot), word_count: pot.coils.size, shelved_before }
+}
+
+fn Filling.beats(self, other: Filling) -> Bool {
+  claim result
+    == (@grade.stars > other.grade.stars
+      or (@grade.stars == other.grade.stars and @word_count < other.word_count))
+
+  (@grade.stars, other.word_count) > (other.grade.stars, @word_count)
+}
+
+pub type Book { bests: Map<Commission, Filling> = Map() }
+  // A best is never lost or made worse.
+  claim every method {
+    every commission, was in old @bests {
+      @bests.get(commission) is some(now)
+        and now.grade.stars >= was.grade.stars
+        and (now.grade.stars > was.grade.stars or now.word_count <= was.word_count)
+    }
+  }
+
+pub Book is Json
+
+pub fn Book.new() -> Book { Book {} }
+
+pub fn Book.best(self, commission: Commission) -> Filling? { @bests.get(commission) }
+
+pub fn Book.dates_filled(self) -> Int { @bests.count((commission, _) => commission is :daily(_)) }
+
+// Does nothing unless the pot fills its commission, and better than any before it.
+pub fn Book.record(edit self, recipe: Recipe, shelved_before: Int) {
+  spec filling = filling_of(recipe, shelved_before)
+  claim if not recipe.is_filled() { identical(self, old self) }
+  claim if recipe.is_filled() and recipe.commission is some(commission) {
+    @best(commission) == match (old self).best(commission) {
+      some(was) => if filling.beats(was) { filling } else { was }
+      none => filling
+    }
+  }
+
+  claim every other: Commission {
+    recipe.commission == other or @best(other) == (old self).best(other)
+  }
+
+  commission = recipe.commission else return
+  if not recipe.is_filled() { return }
+  made = filling_of(recipe, shelved_before)
+  if @best(commission) is some(best) and not made.beats(best) { return }
+  @bests[commission] = made
+}
+
+pub fn Book.has_as_best(self, recipe: Recipe, shelved_before: Int) -> Bool {
+  commission = recipe.commission else return false
+  recipe.is_filled() and @best(commission) == filling_of(recipe, shelved_before)
+}
+
+fn Book.has_filled(self, entry: Entry) -> Bool { @bests.has(:entry(entry)) }
+
+pub fn Book.is_open(self, entry: Entry) -> Bool {
+  unfilled_before = Entry.all[..Int(entry)].count(earlier => not @has_filled(earlier))
+  @has_filled(entry) or unfilled_before < open_unfilled_count
+}
