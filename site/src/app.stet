@@ -2,6 +2,7 @@ import icons { Icon }
 import widgets/dialog
 import widgets/toasts
 import ./bench { Bench }
+import ./book { Book }
 import ./dial { Dial }
 import ./ending { Collapse, Finish }
 import ./game
@@ -24,6 +25,9 @@ claim never uses Studio.scrap except [game.ask_to_scrap]
 
 // The shelf's claims are about a studio's methods, so nothing may swap in an empty one.
 claim never uses Studio.new except [game.saved]
+
+// Nor an empty book, which would lose the bests.
+claim never uses Book.new except [game.saved_book]
 
 view Page() {
   var is_choosing = false
@@ -56,6 +60,12 @@ view Page() {
       <p class="alert warning" role="alert">
         "Your saved pots couldn’t be read. If a newer version of the game saved them, reload the "
         "page. If you play on, that save will be put aside, and what’s here will take its place."
+      </p>
+    }
+    if game.is_book_unreadable {
+      <p class="alert warning" role="alert">
+        "Your bests couldn’t be read. If a newer version of the game saved them, reload the page. "
+        "If you fill a commission, they’ll be put aside, and what’s here will take their place."
       </p>
     }
     <main class.finished={game.pot.stage() == :finished}>

@@ -2,6 +2,7 @@
 import storage
 import widgets/dialog
 import widgets/toasts
+import ./book { Book }
 import ./commissions { Job }
 import ./glazes { Glaze }
 import ./hint
@@ -14,7 +15,12 @@ import ./words
 
 live saved = storage.slot("studio", Studio(), on.outside_change: forget_changed_pot())
 
+// The book is saved apart, where a tab that has an older version of the page can't write over it.
+live saved_book = storage.slot("book", Book())
+
 pub live is_save_unreadable = @saved.is_unreadable
+pub live is_book_unreadable = @saved_book.is_unreadable
+pub live book = @saved_book.value
 pub live recipe = @saved.value.wheel
 pub live shelf = @saved.value.shelf
 pub live pot = @recipe.pot()
@@ -75,10 +81,21 @@ pub fn hold_hint() {
   if change_shown_pot(it => it.wheel.count_hint()) { hold(best) }
 }
 
+fn record_filling() {
+  (made, shelved_before) = (copy @recipe, @saved.value.shelved_count)
+  if made.is_filled() { @saved_book.change(it => it.record(made, shelved_before)) }
+}
+
+// A finished pot may have been saved when there was no room to save the book.
+task record_unsaved_filling {
+  if not @is_book_unreadable { record_filling() }
+}
+
 pub fn play() {
   held = copy @word
   @was_entered = true
   if not @is_playable or not @saved.change(it => it.wheel.add(held)) { return }
+  record_filling()
   hold("")
   sound.play_word(held, @pot.stage())
 }
@@ -125,6 +142,7 @@ pub fn start(job: Job, is_by_eye: Bool) {
     return
   }
 
+  record_filling()
   if change_shown_pot(it => it.start(job, is_by_eye)) { hold("") }
   invite_typing()
 }

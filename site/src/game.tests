@@ -1,7 +1,7 @@
 import json
-import test_tabs { BrowserTab, css, role }
+import test_tabs { css, role }
 import ./examples { example }
-import ./player { almost_a_vase, open_studio, open_with, reading }
+import ./player { almost_a_vase, choose_new, open_studio, open_with, reading, save_with }
 
 with test_tabs
 
@@ -12,12 +12,6 @@ test "Start again, in a tab that's behind, doesn't scrap a pot that has since be
   tab.click("Start again")
   tab.reload()
   expect reading(tab, "#height") == "8 of 120 letters"
-}
-
-fn save_with(wheel: Recipe) -> Text {
-  var studio = Studio()
-  studio.wheel = wheel
-  json.encode(studio)
 }
 
 test "a tab that's behind does nothing to a pot that it hasn't shown, and catches up" {
@@ -56,12 +50,6 @@ test "a tab that can't save isn't taken to be behind" {
 }
 
 const pot_has_changed = "The pot has changed in another tab"
-
-fn choose_new(tab: BrowserTab, form: Str) {
-  tab.click("New pot")
-  tab.click(role(:radio, form))
-  tab.click("Start")
-}
 
 test "Start again asks about a tall vase, which Enter keeps and Scrap it scraps" {
   set_time_limit(2m)

@@ -1,5 +1,10 @@
-import test_tabs { css, role }
-import ./player { almost_a_vase, open_studio, open_with, play, reading }
+import json
+import test_tabs { BrowserTab, css, role }
+import ./helpers { breakfast, two_in_6, two_in_8 }
+import ./recipe { Recipe }
+import ./player {
+  almost_a_vase, bests, choose_new, open_on, open_studio, save_with, open_with, play, reading,
+}
 
 with test_tabs
 
@@ -64,4 +69,105 @@ test "working by eye gives nothing away, and goes on after a collapse" {
   tab.type("Your word", "mammoth")
   expect reading(tab, "#verdict") == "MAMMOTH is in the list. The rest is up to your eye."
   expect reading(tab, ".bench button.primary") == "Coil it"
+}
+
+fn open_entries(tab: BrowserTab) -> Text {
+  tab.click("New pot")
+  expect tab.is_enabled(role(:radio, "Today’s commission"))
+  titles = Entry.all.map(entry => Text(entry.title))
+  open = titles.filter(title => tab.is_enabled(role(:radio, title)))
+  expect tab.count(css(".best", text: "Locked")) == 8 - open.size
+  tab.click("Cancel")
+  open.join(" ")
+}
+
+test "at first, Breakfast, Market and today's commission are open" {
+  tab = open_studio()
+  expect open_entries(tab) == "Breakfast Market"
+  expect bests(tab)[..3] == ["Not filled yet · 0 dates filled", "Not filled yet", "Not filled yet"]
+  tab.click("New pot")
+  expect tab.texts(css(".book .form"))[..4] == ["Vase", "Bowl", "Bowl", "Jar"]
+  expect tab.texts(css(".book .words"))[..2] == ["ORCHID LARCH BREEZE", "HONEY CREAM"]
+  tab.click(role(:radio, "Breakfast"))
+  tab.click(role(:switch))
+  tab.click("Start")
+  expect reading(tab, "#height") == "0 of 48 letters"
+  expect tab.stored(:local, "studio") == save_with(Recipe { ..breakfast(""), is_by_eye: true })
+  tab.click("New pot")
+  expect tab.is_checked(role(:radio, "Breakfast")) and not tab.is_checked(role(:radio, "Bowl"))
+}
+
+test "filling Breakfast opens Picnic before the pot is shelved, in every tab" {
+  set_time_limit(2m)
+  (first, second) = (open_studio(), open_studio())
+  choose_new(first, "Breakfast")
+  play(first, two_in_8)
+  for tab in [first, second] {
+    expect open_entries(tab) == "Breakfast Market Picnic"
+    expect bests(tab)[1] == "Best: ★★☆ in 8 words" and tab.count(css(".shelf li")) == 0
+  }
+}
+
+test "a save from before commissions has free pots, even a bowl with HONEY and CREAM" {
+  set_time_limit(2m)
+  bowl = json.fill(`{"form": "bowl", "words": ?}`, breakfast(two_in_6).words)
+  tab = open_studio()
+  shelf = "[\{\"number\": 1, \"recipe\": {bowl}}]"
+  tab.store(:local, "studio", "\{\"wheel\": {bowl}, \"shelf\": {shelf}, \"shelved_count\": 1}")
+  tab.reload()
+  expect reading(tab, ".ending h2") == "A steady bowl" and tab.count(css(".shelf li")) == 1
+  expect not tab.has_text(css("body"), "Breakfast")
+  choose_new(tab, "Bowl")
+  expect open_entries(tab) == "Breakfast Market" and bests(tab)[1] == "Not filled yet"
+}
+
+test "starting a commission asks before it scraps a pot, as any start does" {
+  tab = open_with("vase", "LIP LIFT STILL")
+  choose_new(tab, "Breakfast")
+  expect tab.is_visible("Scrap this vase?")
+  tab.click("Scrap it")
+  expect tab.stored(:local, "studio") == save_with(breakfast(""))
+}
+
+test "a best outlasts an older page's save, and a studio that can't be read" {
+  tab = open_on(breakfast(two_in_6.replace(" GRANDMOTHER", "")))
+  play(tab, "grandmother")
+  tab.store(:local, "studio", each(`{"wheel": {"words": ["CLAY"]}}`, "\{"))
+  tab.reload()
+  expect bests(tab)[1] == "Best: ★★☆ in 6 words"
+}
+
+test "a filling that was saved without the book still counts" {
+  tab = open_on(breakfast(two_in_6))
+  if each(true, false) { tab.reload() } else { choose_new(tab, "Jar") }
+  expect bests(tab)[1] == "Best: ★★☆ in 6 words"
+}
+
+test "a best that there was no room for is saved when its pot is shelved" {
+  tab = open_on(breakfast(two_in_6.replace(" GRANDMOTHER", "")))
+  tab.set_storage_full(true)
+  play(tab, "grandmother")
+  tab.set_storage_full(false)
+  choose_new(tab, "Jar")
+  tab.reload()
+  expect bests(tab)[1] == "Best: ★★☆ in 6 words"
+}
+
+test "a book that can't be read is left alone, and the player is told" {
+  tab = open_on(breakfast(two_in_6))
+  tab.store(:local, "book", "\{")
+  tab.reload()
+  expect tab.has_text(css("body"), "Your bests couldn’t be read")
+  expect tab.stored(:local, "book") == "\{"
+}
+
+test "on a phone, the book leaves Start, its warning and the switch in view" {
+  tab = open_with("vase", "CLAY")
+  tab.resize(each(320, 390), 568)
+  tab.click("New pot")
+  expect not tab.overflows_horizontally(css("dialog"))
+  for target in ["Start", css("dialog .warning"), role(:switch)] {
+    box = tab.bounding_box(target)
+    expect box.y >= 0.0 and box.y + box.height <= 568.0
+  }
 }

@@ -1,6 +1,8 @@
 // What the page tests share. Their figures were worked out apart from the page, by trigonometry.
 import json
-import test_tabs { BrowserTab, TestColor, css, open_blank_tab }
+import test_tabs { BrowserTab, TestColor, css, open_blank_tab, role }
+import ./recipe { Recipe }
+import ./studio { Studio }
 
 // A test's frames are slow to draw, so there are few of them, and most tests keep the wheel still.
 pub fn open_studio(is_still: Bool = true) -> BrowserTab {
@@ -46,4 +48,31 @@ pub fn open_with(form: Str, text: Str) -> BrowserTab {
   words = json.encode(text.words().list().map(word => Text(word)))
   tab.store(:local, "studio", "\{\"wheel\": \{\"form\": \"{form}\", \"words\": {words}}}")
   tab
+}
+
+pub fn save_with(wheel: Recipe) -> Text {
+  var studio = Studio()
+  studio.wheel = wheel
+  json.encode(studio)
+}
+
+pub fn open_on(wheel: Recipe) -> BrowserTab {
+  tab = open_studio()
+  tab.store(:local, "studio", save_with(wheel))
+  tab
+}
+
+// Starts a free form or a commission, by its title.
+pub fn choose_new(tab: BrowserTab, title: Str) {
+  tab.click("New pot")
+  tab.click(role(:radio, title))
+  tab.click("Start")
+}
+
+// What the book says of each commission, starting with today's.
+pub fn bests(tab: BrowserTab) -> List<Text> {
+  tab.click("New pot")
+  shown = tab.texts(css(".book .best"))
+  tab.click("Cancel")
+  shown
 }
