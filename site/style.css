@@ -42,6 +42,13 @@ main {
   gap: 0.5rem 1.5rem;
 }
 
+/* The order takes what room it can from the dial. */
+main.commissioned {
+  --dial: clamp(14rem, 100dvh - 35rem - var(--completions-height), 22rem);
+  grid-template-areas: "room dial readings" "room order order" "room bench bench";
+  grid-template-rows: auto auto 1fr;
+}
+
 /* The completions are kept to one row, so that they never have to open over the dial. */
 .completions [role="listbox"] {
   grid-auto-flow: column;
@@ -69,8 +76,15 @@ main {
     gap: 0.6rem 0.4rem;
   }
 
+  main.commissioned {
+    grid-template-areas: "room dial" "readings readings" "order order" "bench bench";
+    grid-template-rows: none;
+    row-gap: 0.35rem;
+  }
+
   /* A finished pot gets the whole width. */
   main.finished { grid-template: "room" 24rem "bench" auto / minmax(0, 1fr) }
+  main.finished.commissioned { grid-template-areas: "room" "order" "bench" }
   main.finished > :is(#dial, .readings) { display: none }
 }
 

@@ -8,6 +8,7 @@ import ./ending { Collapse, Finish }
 import ./game
 import ./help { HelpDialog }
 import ./new_pot { NewPotDialog }
+import ./order { Order }
 import ./readings { Readings }
 import ./room { Room }
 import ./shelf { Shelf, ask_to_discard }
@@ -68,10 +69,14 @@ view Page() {
         "If you fill a commission, they’ll be put aside, and what’s here will take their place."
       </p>
     }
-    <main class.finished={game.pot.stage() == :finished}>
+    <main
+      class.finished={game.pot.stage() == :finished}
+      class.commissioned={game.recipe.commission is not none}
+    >
       <Room/>
       <Dial/>
       <Readings/>
+      if game.recipe.commission is some(commission) { <Order commission={commission}/> }
       match game.pot.stage() {
         :growing => <Bench/>
         :collapsed => <Collapse/>

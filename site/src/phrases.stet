@@ -1,4 +1,6 @@
 // How the page puts the state of a pot into words.
+import time
+import ./commissions { Commission }
 import ./grade { average_figure }
 import ./lean { Lean }
 import ./pot { Coil, Pot }
@@ -49,3 +51,16 @@ pub fn summary(recipe: Recipe) -> Text {
 }
 
 pub fn inscription(coils: [Coil]) -> Text { coils.map(coil => coil.word.lower_ascii()).join(" · ") }
+
+pub fn listing(items: [Text]) -> Text {
+  if items.size < 2 { return items.join("") }
+  "{items[..items.size - 1].join(", ")} and {items[items.size - 1]}"
+}
+
+// A daily commission goes by its date, since its pot may outlast the day.
+pub fn title(commission: Commission) -> Text {
+  match commission {
+    :entry(entry) => entry.title
+    :daily(date) => "{time.month_names[date.month - 1]} {date.day}, {date.year}"
+  }
+}

@@ -1,6 +1,6 @@
 import ./forms { Form }
 import ./grade { grade_of }
-import ./helpers { plain_lean, pot_of }
+import ./helpers { date_of, plain_lean, pot_of }
 import ./surd { Surd }
 
 test "a lean that has passed the limit never reads as the limit" {
@@ -69,3 +69,6 @@ test "the figures that are shown are close, and bear out the grade and the colla
 }
 
 expect objection(pot_of(:vase, "MAMMOTH"), "ILL") == "This pot takes no more words."
+
+expect listing(["A"]) == "A" and listing(["A", "B", "C"]) == "A, B and C"
+expect title(:daily(date_of("2027-12-31"))) == "December 31, 2027"

@@ -76,3 +76,8 @@ pub fn bests(tab: BrowserTab) -> List<Text> {
   tab.click("Cancel")
   shown
 }
+
+// Each ordered word, with what's said of it.
+pub fn order(tab: BrowserTab) -> Text {
+  tab.texts(css(".order li")).map(text => text.words().list().join(" ")).join(" | ")
+}

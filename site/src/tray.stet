@@ -8,7 +8,7 @@ const seed_count = 1_000_000
 
 // After a click of the mouse, Enter plays the word. Someone who is tabbing through the words keeps
 // their place.
-fn offer_to_play(click: PointerEvent) {
+pub fn offer_to_play(click: PointerEvent) {
   if click.click_count > 0 { game.invite_typing() }
 }
 

@@ -1,0 +1,80 @@
+import test_tabs { css }
+import ./helpers { all_but_cream, breakfast, made_for }
+import ./player { open_on, order, play, reading }
+import ./recipe { Recipe }
+
+with test_tabs
+
+test "each missing word is forecast for now, or for straight after the word in hand" {
+  tab = open_on(breakfast(""))
+  expect reading(tab, ".order h2") == "Breakfast"
+  (now, after) = ("if played now.", "straight after")
+  cases: List<(Text, Text, Text)> = [
+    ("", "HONEY 19.5 stands | CREAM 20.4 topples", now),
+    ("lip", "HONEY 19.4 stands | CREAM 17.9 stands", "{after} LIP."),
+    ("honey", "HONEY 19.5 stands | CREAM 3.1 stands", "{after} HONEY."),
+    ("mummy", "HONEY 19.5 stands | CREAM 20.4 topples", now),
+    ("lipp", "HONEY 19.5 stands | CREAM 20.4 topples", now),
+  ]
+  for (typed, shown, when) in cases {
+    tab.type("Your word", typed)
+    expect order(tab) == shown
+    expect reading(tab, "#outlook") == "The lean that each would leave {when}"
+    expect tab.count(css(".order .danger")) == if shown.ends_with("topples") { 1 } else { 0 }
+  }
+}
+
+test "by eye, the ordered words have no figure and no warning of toppling" {
+  tab = open_on(Recipe { ..breakfast(""), is_by_eye: true })
+  for typed in ["", "lip", "cream", "mummy"] {
+    tab.type("Your word", typed)
+    expect order(tab) == "HONEY | CREAM" and tab.count(css("main .danger")) == 0
+    expect reading(tab, "#outlook") == "Place every word before the top."
+  }
+}
+
+test "a click takes a missing word in hand, and it's ticked once it's placed" {
+  tab = open_on(breakfast(""))
+  tab.click(css(".order li:first-child button"))
+  expect tab.value("Your word") == "HONEY" and reading(tab, "#height") == "0 of 48 letters"
+  tab.press("enter")
+  expect order(tab) == "HONEY placed | CREAM 3.1 stands"
+}
+
+test "the page says which words a finishing word would leave out, even by eye" {
+  is_by_eye = each(false, true)
+  tab = open_on(Recipe { ..breakfast(all_but_cream), is_by_eye })
+  expect reading(tab, "#height") == "43 of 48 letters"
+  before = order(tab)
+  tab.type("Your word", "wheel")
+  expect reading(tab, "#outlook") == "WHEEL would reach the top and leave out CREAM."
+  expect order(tab) == before
+  for harmless in ["cream", "tilt", "table"] {
+    tab.type("Your word", harmless)
+    expect tab.count(css("#outlook .warning")) == 0
+  }
+
+  // CINNAMON would topple the pot, which by eye mustn't show.
+  tab.type("Your word", "cinnamon")
+  expect tab.count(css("#outlook .warning")) == if is_by_eye { 1 } else { 0 }
+}
+
+test "an ordered word that topples the pot isn't ticked, even at the top" {
+  tab = open_on(breakfast(all_but_cream))
+  play(tab, "tilt cream")
+  expect reading(tab, "#height") == "52 letters" and reading(tab, "#lean b") == "22.1"
+  expect order(tab) == "HONEY placed | CREAM" and tab.stored(:local, "book") is none
+}
+
+test "Sorcerer's words and figures, the dial and the field all show without scrolling" {
+  set_time_limit(2m)
+  (width, height) = each((1280, 800), (390, 664))
+  tab = open_on(made_for(:entry(:sorcerer), each("", "CLIFF", "CLIFF WIZARD NAIL MAGIC")))
+  tab.resize(width, height)
+  tab.type("Your word", "headquarters")
+  expect tab.count(css(".order small")) == 4 and not tab.overflows_horizontally(css("html"))
+  for box in tab.bounding_boxes(css(".order b, .order small, #dial, #word")) {
+    expect box.x >= 0.0 and box.x + box.width <= F64(width)
+    expect box.y >= 0.0 and box.y + box.height <= F64(height)
+  }
+}
