@@ -153,8 +153,8 @@ hint. These are proved:
 - A tie for the hint goes to the word that's first in the alphabet. Hints are free, but counted.
 - A collapsed pot can be mended. That takes its last word off, and leaves a seam of gold.
 - Tabs share one pot. If a tab has missed another's save, a hint, a mend, a glaze or a new pot only
-  brings it up to date, and says so. A word is played all the same, on the newest pot, since a mend
-  can take back one that topples it.
+  brings it up to date, and says so. On a free pot a word is played all the same, since a mend can
+  take back one that topples it. On a commission it stays in hand.
 - If a tab misses every save while another scraps its pot and makes one that's the same in every
   way, it can't tell the two apart, and a yes scraps the new one.
 - The word in hand floats over the pot in a ring that's tipped toward the player, so that each of

@@ -17,10 +17,16 @@ pub view Collapse() {
       "{last_word} took the lean to {lean}, past the limit of {game.pot.form.limit}."
     </p>
     <p class="muted">
-      "You can take that word off and go on. The mend will show as a seam of gold."
+      if game.recipe.allows_mend() {
+        "You can take that word off and go on. The mend will show as a seam of gold."
+      } else {
+        "This commission’s one mend has been used. Starting again gives fresh hints and a fresh mend."
+      }
     </p>
     <div class="row">
-      <button class="primary" on.click={game.mend()}><Icon name={icons.bandage}/>"Mend it"</button>
+      if game.recipe.allows_mend() {
+        <button class="primary" on.click={game.mend()}><Icon name={icons.bandage}/>"Mend it"</button>
+      }
       <button on.click={game.start_again()}>"Start again"</button>
     </div>
   </section>

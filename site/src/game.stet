@@ -77,6 +77,7 @@ fn say_pot_has_changed() {
 }
 
 pub fn hold_hint() {
+  if not @recipe.allows_hint() { return }
   best = hint.best_word(@pot) else return
   if change_shown_pot(it => it.wheel.count_hint()) { hold(best) }
 }
@@ -94,7 +95,15 @@ task record_unsaved_filling {
 pub fn play() {
   held = copy @word
   @was_entered = true
-  if not @is_playable or not @saved.change(it => it.wheel.add(held)) { return }
+  if not @is_playable { return }
+
+  // A commission has few mends, and words to leave out, so it takes no word that was chosen blind.
+  shown = copy @recipe
+  if not @saved.change(it => (it.wheel.commission is none or it.wheel == shown) and it.wheel.add(held)) {
+    if @recipe.commission is not none { say_pot_has_changed() }
+    return
+  }
+
   record_filling()
   hold("")
   sound.play_word(held, @pot.stage())

@@ -14,6 +14,7 @@ pub view Order(commission: Commission) {
 
   <section class="order" aria-label="The commission">
     <h2>{phrases.title(commission)}</h2>
+    <p id="allowance">{phrases.allowance(game.recipe)}</p>
     <ul>
       for word in commission.words() {
         <li>

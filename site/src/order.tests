@@ -1,6 +1,6 @@
 import test_tabs { css }
 import ./helpers { all_but_cream, breakfast, made_for }
-import ./player { open_on, order, play, reading }
+import ./player { choose_new, open_on, open_studio, order, play, reading, save_with }
 import ./recipe { Recipe }
 
 with test_tabs
@@ -76,5 +76,75 @@ test "Sorcerer's words and figures, the dial and the field all show without scro
   for box in tab.bounding_boxes(css(".order b, .order small, #dial, #word")) {
     expect box.x >= 0.0 and box.x + box.width <= F64(width)
     expect box.y >= 0.0 and box.y + box.height <= F64(height)
+  }
+}
+
+test "a commission gives three hints, and no more after a reload or in a second tab" {
+  set_time_limit(2m)
+  tab = open_on(made_for(:entry(:market), ""))
+  expect reading(tab, "#allowance") == "3 hints and 1 mend left"
+  hints = [("ENCYCLOPEDIA", "2 hints"), ("PHOTOGRAPHER", "1 hint"), ("BUTTERSCOTCH", "no hints")]
+  for (word, left) in hints {
+    for _ in 0..2 {
+      tab.type("Your word", "")
+      tab.click("Hint")
+      expect tab.value("Your word") == word
+      expect reading(tab, "#allowance") == "{left} and 1 mend left"
+    }
+
+    tab.press("enter")
+  }
+
+  expect reading(tab, "#height") == "36 of 48 letters" and tab.is_disabled("Hint")
+  tab.reload()
+  expect tab.is_disabled("Hint") and open_studio().is_disabled("Hint")
+}
+
+test "a free bowl gives a fourth hint" {
+  words = made_for(:entry(:market), "ENCYCLOPEDIA PHOTOGRAPHER BUTTERSCOTCH").words
+  tab = open_on(Recipe { form: :bowl, words, hints: [0, 12, 24] })
+  tab.click("Hint")
+  expect tab.value("Your word") == "BRILLIANT" and tab.count(css(".order")) == 0
+}
+
+test "a commission gives one mend, and Start again begins it afresh" {
+  set_time_limit(2m)
+  tab = open_studio()
+  choose_new(tab, "Breakfast")
+  tab.click("Hint")
+  play(tab, "cream")
+  expect order(tab) == "HONEY | CREAM"
+  tab.click("Mend it")
+  expect reading(tab, "#allowance") == "2 hints and no mends left"
+  play(tab, "honey cream mummy")
+  expect reading(tab, "#height") == "15 of 48 letters" and reading(tab, "#lean b") == "24.5"
+  tab.reload()
+  expect order(tab) == "HONEY placed | CREAM placed"
+  expect tab.texts(css(".ending button")) == ["Start again"]
+  tab.click("Start again")
+  expect tab.is_visible("Scrap this bowl?")
+  tab.click("Scrap it")
+  expect reading(tab, "#height") == "0 of 48 letters"
+  expect order(tab) == "HONEY 19.5 stands | CREAM 20.4 topples"
+  expect reading(tab, "#allowance") == "3 hints and 1 mend left"
+}
+
+test "a tab that's behind gets no extra hint or mend, and plays no word on a commission" {
+  set_time_limit(2m)
+  (shown, newer, button) = each(
+    (breakfast("HONEY"), Recipe { ..breakfast("HONEY CREAM APT"), hints: [0, 5, 10] }, "Hint"),
+    (breakfast("CREAM"), Recipe { ..breakfast("CREAM"), mends: [0] }, "Mend it"),
+    (breakfast("HONEY"), breakfast(all_but_cream), "Coil it"),
+    (Recipe {}, breakfast(all_but_cream), "Coil it"),
+  )
+  tab = open_on(shown)
+  if button != "Mend it" { tab.type("Your word", "wheel") }
+  tab.store(:local, "studio", save_with(newer), is_heard: false)
+  tab.click(button)
+  expect tab.stored(:local, "studio") == save_with(newer)
+  expect tab.has_text(css("body"), "The pot has changed in another tab")
+  if button != "Mend it" { expect tab.value("Your word") == "wheel" }
+  if button == "Coil it" {
+    expect reading(tab, "#outlook") == "WHEEL would reach the top and leave out CREAM."
   }
 }

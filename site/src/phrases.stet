@@ -1,6 +1,6 @@
 // How the page puts the state of a pot into words.
 import time
-import ./commissions { Commission }
+import ./commissions { Commission, hints_allowed, mends_allowed }
 import ./grade { average_figure }
 import ./lean { Lean }
 import ./pot { Coil, Pot }
@@ -38,12 +38,21 @@ pub fn forecast(pot: Pot, word: Str, lean: Lean) -> Text {
   "{word} would steady it to {figure}."
 }
 
+fn counted(count: Int, noun: Str) -> Text {
+  if count <= 0 { "no {noun}s" } else { count.with_noun(noun, "{noun}s") }
+}
+
+pub fn allowance(recipe: Recipe) -> Text {
+  hints = counted(hints_allowed - recipe.hints.size, "hint")
+  "{hints} and {counted(mends_allowed - recipe.mends.size, "mend")} left"
+}
+
 pub fn summary(recipe: Recipe) -> Text {
   pot = recipe.pot()
   var parts: List<Text> = [
     pot.coils.size.with_noun("word", "words"),
     "average lean {average_figure(pot)}",
-    if recipe.hints.is_empty() { "no hints" } else { recipe.hints.size.with_noun("hint", "hints") },
+    counted(recipe.hints.size, "hint"),
   ]
   if not recipe.mends.is_empty() { parts.push(recipe.mends.size.with_noun("mend", "mends")) }
   if recipe.is_by_eye { parts.push("made by eye") }

@@ -23,6 +23,7 @@ pub view Tray() {
     </button>
     <button
       class="small"
+      disabled={not game.recipe.allows_hint()}
       on.click={
         game.hold_hint()
         offer_to_play(event)
