@@ -25,7 +25,9 @@ pub view Collapse() {
     </p>
     <div class="row">
       if game.recipe.allows_mend() {
-        <button class="primary" on.click={game.mend()}><Icon name={icons.bandage}/>"Mend it"</button>
+        <button class="primary" on.click={game.mend()}>
+          <Icon name={icons.bandage}/>"Mend it"
+        </button>
       }
       <button on.click={game.start_again()}>"Start again"</button>
     </div>
@@ -38,6 +40,12 @@ pub view Finish(on.another) {
   <section class="ending">
     <h2 tabindex="-1" autofocus>"{grade.title} {game.pot.form.name}"</h2>
     <p><Stars count={grade.stars}/><span id="outcome">{phrases.summary(game.recipe)}</span></p>
+    if phrases.delivery(game.recipe) is some(delivery) {
+      <p id="delivery" class={if game.recipe.is_filled() { "success" } else { "warning" }}>
+        {delivery}
+        if game.is_new_best { " " <b>"A new best!"</b> }
+      </p>
+    }
     <p class="inscription">{phrases.inscription(game.pot.coils)}</p>
     <div class="glazes" role="group" aria-label="Glaze">
       for glaze in Glaze.all {

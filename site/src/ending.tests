@@ -1,5 +1,8 @@
 import test_tabs { BrowserTab, css, role, wait }
-import ./player { almost_a_vase, open_studio, open_with, play, reading, scene_colors }
+import ./helpers { all_but_cream, breakfast, three_in_8, two_in_6, two_in_8 }
+import ./player {
+  almost_a_vase, bests, choose_new, open_on, open_studio, open_with, play, reading, scene_colors,
+}
 
 with test_tabs
 
@@ -81,4 +84,78 @@ test "the pot takes the glaze that's chosen, and keeps it" {
   tab.click("Cobalt")
   tab.reload()
   expect warmth(tab) < -40
+}
+
+test "a best is announced, and outlasts worse pots, smashing and a reload" {
+  set_time_limit(4m)
+  tab = open_studio()
+  choose_new(tab, "Breakfast")
+  made: List<(Str, Text, Text)> = [
+    (two_in_8, " A new best!", "★★☆ in 8"), (two_in_6, " A new best!", "★★☆ in 6"),
+    (three_in_8, " A new best!", "★★★ in 8"), (two_in_6, "", "★★★ in 8"),
+  ]
+  for (text, news, best) in made {
+    play(tab, text)
+    expect reading(tab, "#delivery") == "Filled Breakfast.{news}"
+    tab.click("Shelve it and make another")
+    expect tab.texts(css(".book .best"))[1] == "Best: {best} words"
+    tab.click("Start")
+  }
+
+  expect tab.texts(css(".shelf .delivery")) == List.filled(4, Text("Filled Breakfast."))
+  for number in 1..=4 {
+    tab.click("Smash Celadon bowl no. {number}")
+    tab.click("Smash it")
+  }
+
+  tab.reload()
+  expect tab.count(css(".shelf li")) == 0
+  expect bests(tab)[1..5] == ["Best: ★★★ in 8 words", "Not filled yet", "Not filled yet", "Locked"]
+}
+
+test "a new best is still one after a glaze and a reload, and a tie isn't one" {
+  set_time_limit(2m)
+  tab = open_on(breakfast(all_but_cream))
+  play(tab, "cream")
+  tab.click("Cobalt")
+  tab.reload()
+  expect reading(tab, "#delivery") == "Filled Breakfast. A new best!"
+  expect bests(tab)[1] == "Best: ★★☆ in 10 words"
+  choose_new(tab, "Breakfast")
+  play(tab, "{all_but_cream} cream")
+  expect reading(tab, "#delivery") == "Filled Breakfast."
+}
+
+test "a pot that misses a word is graded and shelved, and opens nothing" {
+  set_time_limit(2m)
+  tab = open_on(breakfast(all_but_cream))
+  play(tab, "wheel")
+  expect tab.is_visible("A steady bowl") and tab.is_visible(role(:img, "2 of 3 stars"))
+  expect reading(tab, "#delivery") == "Didn’t fill Breakfast: it missed CREAM."
+  choose_new(tab, "Bowl")
+  expect reading(tab, ".shelf .delivery") == "Didn’t fill Breakfast: it missed CREAM."
+  expect bests(tab)[1..4] == ["Not filled yet", "Not filled yet", "Locked"]
+}
+
+test "a commission's words on a free bowl fill nothing" {
+  tab = open_with("bowl", "")
+  play(tab, two_in_6)
+  expect tab.is_visible("A steady bowl") and tab.count(css("#delivery")) == 0
+  expect bests(tab)[1..4] == ["Not filled yet", "Not filled yet", "Locked"]
+}
+
+test "with the first six filled, the last two are open, and Sorcerer can be filled" {
+  set_time_limit(3m)
+  tab = open_studio()
+  six = ["breakfast", "market", "picnic", "museum", "florist", "stargazer"]
+  filling = `{"grade": "wobbly", "word_count": 20, "shelved_before": 0}`
+  saved = six.map(name => "[\{\"entry\": \"{name}\"}, {filling}]")
+  tab.store(:local, "book", "\{\"bests\": [{saved.join(", ")}]}")
+  expect bests(tab)[6..] == ["Best: ★☆☆ in 20 words", "Not filled yet", "Not filled yet"]
+  choose_new(tab, "Sorcerer")
+  play(tab, "CLIFF WIZARD NAIL MAGIC STORM THUNDER PIXIE HEADQUARTERS REFRIGERATOR ILLUSTRATION")
+  play(tab, "CATERPILLAR SIT GREENHOUSE TILL ILLICIT MASTERPIECE TILE DAYLIGHT ENCYCLOPEDIA ILL")
+  play(tab, "CONSTRUCTION NEIGHBORHOOD")
+  expect reading(tab, "#delivery") == "Filled Sorcerer. A new best!"
+  expect bests(tab)[8] == "Best: ★★☆ in 22 words"
 }

@@ -24,6 +24,7 @@ pub live book = @saved_book.value
 pub live recipe = @saved.value.wheel
 pub live shelf = @saved.value.shelf
 pub live pot = @recipe.pot()
+pub live is_new_best = @book.has_as_best(@recipe, @saved.value.shelved_count)
 
 // A phone's keyboard would cover the dial, so there the field never takes the focus by itself.
 pub var has_touch_screen = Window.matches_media("(pointer: coarse)")

@@ -73,3 +73,16 @@ pub fn title(commission: Commission) -> Text {
     :daily(date) => "{time.month_names[date.month - 1]} {date.day}, {date.year}"
   }
 }
+
+// Whether a finished pot filled its commission, if it had one.
+pub fn delivery(recipe: Recipe) -> Text? {
+  commission = try recipe.commission
+  name = match commission {
+    :entry(_) => title(commission)
+    :daily(_) => "the commission for {title(commission)}"
+  }
+
+  if recipe.is_filled() { return "Filled {name}." }
+  missing = commission.missing_from(recipe.pot())
+  "Didn’t fill {name}{if missing.is_empty() { "" } else { ": it missed {listing(missing)}" }}."
+}

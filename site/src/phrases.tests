@@ -1,6 +1,7 @@
 import ./forms { Form }
 import ./grade { grade_of }
-import ./helpers { date_of, plain_lean, pot_of }
+import ./helpers { breakfast, date_of, made_for, plain_lean, pot_of, two_in_6 }
+import ./examples { example }
 import ./surd { Surd }
 
 test "a lean that has passed the limit never reads as the limit" {
@@ -72,3 +73,11 @@ expect objection(pot_of(:vase, "MAMMOTH"), "ILL") == "This pot takes no more wor
 
 expect listing(["A"]) == "A" and listing(["A", "B", "C"]) == "A, B and C"
 expect title(:daily(date_of("2027-12-31"))) == "December 31, 2027"
+
+test "a delivery names the commission, and the words that were missed" {
+  expect delivery(breakfast(two_in_6)) == "Filled Breakfast."
+  expect delivery(Recipe { ..breakfast(two_in_6), commission: none }) is none
+  expect delivery(Recipe { ..breakfast(two_in_6), mends: [0, 0] }) == "Didn’t fill Breakfast."
+  expect delivery(made_for(:daily(date_of("2027-03-01")), example(:vase).words.join(" ")))
+    == "Didn’t fill the commission for March 1, 2027: it missed ORCHID, LARCH and BREEZE."
+}

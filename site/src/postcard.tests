@@ -1,5 +1,6 @@
 import test_tabs { BrowserTab, becomes_true }
-import ./player { almost_a_vase, open_with }
+import ./helpers { breakfast, two_in_6 }
+import ./player { almost_a_vase, open_on, open_with }
 
 with test_tabs
 
@@ -37,4 +38,15 @@ test "the picture has the pot's glaze, and spells out even the words that are ro
   barber = save_picture(tab)
   tab.click("Cobalt")
   expect barber != badger and save_picture(tab) != barber
+}
+
+test "the picture tells a free pot from one that filled its commission, and one that didn't" {
+  set_time_limit(2m)
+  filled = breakfast(two_in_6)
+  recipes = [
+    filled,
+    Recipe { ..filled, commission: none },
+    Recipe { ..filled, commission: :entry(:market) },
+  ]
+  expect Set.of(recipes.map(recipe => save_picture(open_on(recipe)))).size == 3
 }

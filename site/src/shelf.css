@@ -12,6 +12,7 @@ ul {
 li { margin: 0; font-size: 0.8rem; color: var(--muted-foreground) }
 li > :not(.picture) { margin: 0.35rem 0.75rem 0 }
 h3 { color: var(--cream); font: 500 1.05rem var(--serif) }
+.delivery { color: var(--cream) }
 details, summary { padding: 0; border: 0; font-size: inherit }
 .row { gap: 0; margin-inline: 0.2rem }
 

@@ -40,6 +40,7 @@ view ShelvedPot(piece: Piece) {
     <Portrait class="picture" recipe={piece.recipe}/>
     <h3>{@name}</h3>
     <p><Stars count={grade_of(@pot).stars}/>{phrases.summary(piece.recipe)}</p>
+    if phrases.delivery(piece.recipe) is some(delivery) { <p class="delivery">{delivery}</p> }
     <details><summary>"Its words"</summary>{phrases.inscription(@pot.coils)}</details>
     <div class="row">
       <SavePicture
