@@ -1,5 +1,5 @@
 import json
-import test_tabs { BrowserTab, css, role }
+import test_tabs { BrowserTab, css, open_blank_tab, role, wait }
 import ./helpers { breakfast, two_in_6, two_in_8 }
 import ./recipe { Recipe }
 import ./player {
@@ -169,5 +169,71 @@ test "on a phone, the book leaves Start, its warning and the switch in view" {
   for target in ["Start", css("dialog .warning"), role(:switch)] {
     box = tab.bounding_box(target)
     expect box.y >= 0.0 and box.y + box.height <= 568.0
+  }
+}
+
+// The clock starts at 09:00 UTC on March 1, 2027. That's 23:00 on that day in Kiritimati, and 23:00
+// on the day before in Honolulu.
+fn open_in(zone: Str, after: Duration) -> BrowserTab {
+  tab = open_blank_tab(browser: zone)
+  tab.set_time_zone(zone)
+  tab.set_reduced_motion(true)
+  tab.set_frame_rate(1)
+  wait(after)
+  tab.visit("/")
+  tab
+}
+
+fn todays_offer(tab: BrowserTab) -> Text {
+  reading(tab, ".book label:first-child :is(.form, .words)")
+}
+
+test "today's commission goes by the local date, whatever the zone and the save" {
+  set_time_limit(2m)
+  east = open_in("Pacific/Kiritimati", 0s)
+  east.store(:local, "studio", save_with(breakfast(two_in_6)))
+  east.click("New pot")
+  expect todays_offer(east) == "Vase | ORCHID LARCH BREEZE"
+  east.close()
+
+  west = open_in("Pacific/Honolulu", 59m + 50s)
+  west.click("New pot")
+  west.click(role(:radio, "Today’s commission"))
+  expect todays_offer(west).starts_with("Jar")
+
+  // Midnight comes while the book is open.
+  wait(15s)
+  expect todays_offer(west) == "Vase | ORCHID LARCH BREEZE"
+  west.click("Start")
+  expect reading(west, ".order :is(h2, b)") == "March 1, 2027 | ORCHID | LARCH | BREEZE"
+}
+
+test "a pot keeps its commission past midnight, and counts for that date" {
+  set_time_limit(4m)
+  tab = open_in("Pacific/Kiritimati", 59m + 30s)
+  choose_new(tab, "Today’s commission")
+  play(tab, "lip")
+  wait(40s)
+  tab.reload()
+  expect reading(tab, ".order b") == "ORCHID | LARCH | BREEZE"
+  play(tab, "mummy")
+  tab.click("Start again")
+  expect reading(tab, ".order b") == "ORCHID | LARCH | BREEZE"
+  tab.click("New pot")
+  expect todays_offer(tab) == "Bottle | KAYAK GOBLET GOLD"
+  tab.click("Cancel")
+
+  play(tab, "CASTLE ORCHID PEACOCK LARCH LAVENDER BREEZE CATERPILLAR ENCYCLOPEDIA PHOTOGRAPHER")
+  play(tab, "BUTTERSCOTCH BRILLIANT THUNDERSTORM OBSERVATORY REFRIGERATOR")
+  expect reading(tab, "#delivery") == "Filled the commission for March 1, 2027. A new best!"
+  expect bests(tab)[0] == "Not filled yet · 1 date filled"
+
+  for _ in 0..2 {
+    choose_new(tab, "Today’s commission")
+    play(tab, "LATTICE KAYAK PENCIL GOBLET GOLD CLICK ENCYCLOPEDIA BRILLIANT THUNDERSTORM")
+    play(tab, "PHOTOGRAPHER BUTTERSCOTCH OBSERVATORY REFRIGERATOR HEADQUARTERS CHEESEBURGER")
+    play(tab, "CATERPILLAR WHEELBARROW GRASSHOPPER")
+    expect reading(tab, "#delivery").starts_with("Filled the commission for March 2, 2027.")
+    expect bests(tab)[0] == "Best: ★★☆ in 18 words · 2 dates filled"
   }
 }
