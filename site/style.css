@@ -24,6 +24,7 @@ body { background: #1a1310 }
 .page > header { display: flex; gap: 0.5rem; align-items: center; margin-bottom: 1rem }
 .page > header hgroup { flex: 1 }
 .page > header [aria-pressed]:not(:hover) { background: none; color: inherit }
+.page > header .commissions { color: #f2c14e }
 .page > .alert { margin-bottom: 1rem }
 
 /* New pot is so tall that a toast at the bottom would cover Start. */
@@ -88,11 +89,12 @@ main.commissioned {
   main.finished > :is(#dial, .readings) { display: none }
 }
 
-/* On a phone, the goal has a line to itself, under the title and the buttons. */
+/* On a phone, the goal and Commissions share a line, under the title and the other buttons. */
 @media (max-width: 36rem) {
   .page > header { flex-wrap: wrap }
   .page > header hgroup { display: contents }
   h1 { flex: 1; margin: 0 }
-  hgroup p { order: 1; width: 100%; margin: 0 }
+  .page > header hgroup p { order: 1; flex: 1 0 calc(100% - 9rem); margin: 0; line-height: 1.25 }
+  .page > header .commissions { order: 2; height: 1.9rem; min-height: 0; padding-block: 0; font-size: 0.8rem }
   .motto { display: none }
 }

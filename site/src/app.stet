@@ -55,6 +55,10 @@ view Page() {
         <Icon name={icons.circle_question_mark}/>
         <span class="wide-only">"How to play"</span>
       </button>
+      <button class="ghost commissions" on.click={@is_choosing = true}>
+        <Icon name={icons.scroll_text}/>
+        "Commissions"
+      </button>
       <button on.click={@is_choosing = true}><Icon name={icons.amphora}/>"New pot"</button>
     </header>
     if game.is_save_unreadable {

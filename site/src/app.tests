@@ -45,3 +45,17 @@ test "random use never breaks the page" {
   set_time_limit(3m)
   open_studio().run_random_steps(60)
 }
+
+test "a newcomer sees that there are commissions, and How to play explains them" {
+  set_time_limit(2m)
+  (width, height) = each((320, 568), (390, 664), (600, 800), (1280, 800))
+  tab = open_studio()
+  tab.resize(width, height)
+  button = tab.bounding_box("Commissions")
+  expect button.x + button.width <= F64(width) and button.y + button.height <= F64(height)
+  tab.click("Commissions")
+  expect tab.is_visible("Or take a commission")
+  tab.click("Cancel")
+  tab.click("How to play")
+  expect tab.has_text(css("dialog"), "at most three hints and one mend")
+}

@@ -100,7 +100,9 @@ pub fn play() {
 
   // A commission has few mends, and words to leave out, so it takes no word that was chosen blind.
   shown = copy @recipe
-  if not @saved.change(it => (it.wheel.commission is none or it.wheel == shown) and it.wheel.add(held)) {
+  if not @saved.change(
+    it => (it.wheel.commission is none or it.wheel == shown) and it.wheel.add(held)
+  ) {
     if @recipe.commission is not none { say_pot_has_changed() }
     return
   }

@@ -1,2 +1,3 @@
 h2 { outline: none }
-p { margin: 0 }
+h3 { font: 500 1.15rem var(--serif) }
+p, h3 { margin: 0 }

@@ -26,6 +26,16 @@ pub view HelpDialog(on.close) {
         "The list has {words.all.size.with_commas()} words, and each can be used once in a pot. "
         "A hint picks the unused word that leaves the smallest lean."
       </p>
+      <h3>"Commissions"</h3>
+      <p>
+        "A commission orders heavy words. To place one, first lean the pot the other way. Each "
+        "missing word shows the lean that it would leave, straight after any word that you’re "
+        "trying. Place them all before the top, in any order, with at most three hints and one mend."
+      </p>
+      <p>
+        "They’re in New pot. Filling one opens another, and there’s a new one each day, which is the "
+        "same for everyone. Your best for each has the most stars, and then the fewest words."
+      </p>
       <button class="primary" on.click={on.close()}>"To the wheel"</button>
     </div>
   </dialog.Dialog>
