@@ -35,6 +35,10 @@ pub type Book { bests: Map<Commission, Filling> = Map() }
         and (now.grade.stars > was.grade.stars or now.word_count <= was.word_count)
     }
   }
+  // A commission that's open never locks again.
+  claim every method {
+    every entry: Entry { @is_open(entry) or not (old self).is_open(entry) }
+  }
 
 pub Book is Json
 

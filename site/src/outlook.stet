@@ -23,6 +23,8 @@ pub fn forecast(pot: Pot, held: Str, ordered: Str) -> Lean {
 // The ordered words that the word in hand would finish the pot without. By eye, a word that would
 // topple the pot is taken to stand, or the lack of a warning would give it away.
 pub fn left_out(commission: Commission, pot: Pot, held: Str, is_by_eye: Bool) -> List<Text> {
+  claim every word in result { word != held and commission.missing_from(pot).has(word) }
+
   if pot.refusal(held) is not none or not reaches_top(pot, held) { return [] }
   if not is_by_eye and pot.clay.lean_with(held).passes(pot.form.limit) { return [] }
   commission.missing_from(pot).filter(word => word != held)
@@ -41,10 +43,15 @@ pub proof fn outlook_comes_true(commission: Commission, pot: Pot, held: Str, nex
       pot.clay.lean_with(word)
     }
 
-  // No pot is finished short of a word without a warning, and no warning names a word in vain.
+  // No pot is finished short of a word without a warning, and a forecast's warning always comes
+  // true.
+  claim if next.stage() != :finished { left_out(commission, pot, held, false).is_empty() }
   claim every is_by_eye: Bool {
     next.stage() != :finished
       or left_out(commission, pot, held, is_by_eye).has(word)
         == commission.missing_from(next).has(word)
   }
+
+  prove next.has_placed(word)
+    == (pot.has_placed(word) or (word == held and next.stage() != :collapsed))
 }

@@ -70,6 +70,7 @@ pub fn Pot.has_used(self, word: Str) -> Bool {
 // A word that topples the pot is used, but it isn't placed.
 pub fn Pot.has_placed(self, word: Str) -> Bool {
   claim result == any coil in @coils { coil.word == word and not coil.lean.passes(@form.limit) }
+  claim if @stage() != :collapsed { result == @words().has(word) }
 
   @coils.any(coil => coil.word == word and not coil.lean.passes(@form.limit))
 }
