@@ -1,4 +1,5 @@
 import json
+import ./book { Book }
 import ./examples { example }
 import ./forms { Form }
 import ./glazes { Glaze }
@@ -60,19 +61,36 @@ type Step =
   | mend
   | finish
   | start(Form, is_agreed: Bool)
+  | take_breakfast(is_agreed: Bool)
+  | play_breakfast
   | smash(u8)
   | glaze(Glaze)
 
 type Steps = List<Step> where it.size <= 30
 
 // The game as README.md gives it, with none of the real code's arithmetic.
-data PlainPot { form: Form = :vase, played: List<Text> = [] }
+data PlainPot {
+  form: Form = :vase,
+  played: List<Text> = [],
+  is_breakfast: Bool = false,
+  hinted_at: List<Int> = [],
+  mend_count: Int = 0,
+}
 
 fn PlainPot.has_fallen(self) -> Bool {
   plain_lean(@played.join("")) > F64(@form.limit) + 0.000000001
 }
 
 fn PlainPot.is_tall(self) -> Bool { @played.join("").size >= 12 * @form.turns }
+
+// Its stars, and its words as a negative number, so that the larger is the better.
+fn PlainPot.filling(self) -> (Int, Int)? {
+  if not (@is_breakfast and @is_tall() and not @has_fallen()) { return none }
+  if not (@played.has("HONEY") and @played.has("CREAM")) { return none }
+  leans = List.filled_by(@played.size, last => plain_lean(@played[..last + 1].join("")))
+  average = leans.sum() / F64(leans.size)
+  (if average <= 20.0 / 3.0 { 3 } else if average <= 12.0 { 2 } else { 1 }, -Int(@played.size))
+}
 
 fn play_on_both(edit studio: Studio, edit plain: PlainPot, word: Str) {
   is_allowed = not (plain.has_fallen() or plain.is_tall() or plain.played.has(word))
@@ -86,26 +104,55 @@ fn hint_for(studio: Studio) -> Text {
 
 test "any session, saved and read back at each step, agrees with a plain game" (steps: Steps) {
   set_time_limit(2m)
+  expect_plain_game(steps)
+}
+
+test "so does one that goes on from a filled Breakfast, with another under way" (steps: Steps) {
+  set_time_limit(2m)
+  begin: List<Step> = [:take_breakfast(true), :play_breakfast]
+  expect_plain_game(begin + [:finish] + begin + steps)
+}
+
+fn expect_plain_game(steps: [Step]) {
   var studio = Studio(), plain = PlainPot {}, shelf = List<(Int, PlainPot)>(), made = 0
+  var book = Book(), best: (Int, Int)? = none
   for step in steps {
     match step {
       :play(pick) =>
         play_on_both(edit studio, edit plain, words.all[Int(pick) * 37 % words.all.size])
-      :play_hint => play_on_both(edit studio, edit plain, hint_for(studio))
+      :play_hint => {
+        studio.wheel.count_hint()
+        height = plain.played.join("").size
+        is_allowed = not plain.is_breakfast or plain.hinted_at.size < 3
+        if is_allowed and not plain.hinted_at.has(height) { plain.hinted_at.push(height) }
+        play_on_both(edit studio, edit plain, hint_for(studio))
+      }
+      :play_breakfast => for word in ["HONEY", "CREAM"] {
+        play_on_both(edit studio, edit plain, word)
+      }
       :finish => while not (plain.has_fallen() or plain.is_tall()) {
         play_on_both(edit studio, edit plain, hint_for(studio))
       }
       :mend => {
         studio.wheel.mend()
-        if plain.has_fallen() { _ = plain.played.pop() }
+        if plain.has_fallen() and not (plain.is_breakfast and plain.mend_count == 1) {
+          _ = plain.played.pop()
+          plain.mend_count += 1
+        }
       }
-      :start(form, is_agreed) => {
+      :start(_, is_agreed) | :take_breakfast(is_agreed) => {
+        (job, next): (Job, PlainPot) = if step is :start(form, _) {
+          (:free(form), PlainPot { form })
+        } else {
+          (:ordered(:entry(:breakfast)), PlainPot { form: :bowl, is_breakfast: true })
+        }
+
         asked_about = copy studio.wheel
-        studio.start(:free(form), false)
+        studio.start(job, false)
         if plain.played.join("").size >= 12 and (plain.has_fallen() or not plain.is_tall()) {
           expect studio.wheel == asked_about
           if not is_agreed { continue }
-          expect studio.scrap(asked_about, :free(form), false)
+          expect studio.scrap(asked_about, job, false)
         }
 
         if plain.is_tall() and not plain.has_fallen() {
@@ -113,7 +160,7 @@ test "any session, saved and read back at each step, agrees with a plain game" (
           shelf.push((made, plain))
         }
 
-        plain = PlainPot { form }
+        plain = next
       }
       :smash(pick) => {
         studio.discard(Int(pick) % 4)
@@ -122,6 +169,10 @@ test "any session, saved and read back at each step, agrees with a plain game" (
       :glaze(glaze) => studio.wheel.glaze = glaze
     }
 
+    book.record(studio.wheel, studio.shelved_count)
+    if plain.filling() is some(filling) and filling > (best else (0, 0)) { best = filling }
+    expect book.best(:entry(:breakfast)).map(it => (it.grade.stars, -it.word_count)) == best
+    expect json.decode<Book>(json.encode(book)) == book
     expect json.decode<Studio>(json.encode(studio)) == studio
     expect plain_of(studio.wheel) == plain
     expect studio.shelf.map(piece => (piece.number, plain_of(piece.recipe))) == shelf
@@ -130,5 +181,11 @@ test "any session, saved and read back at each step, agrees with a plain game" (
 
 fn plain_of(recipe: Recipe) -> PlainPot {
   pot = recipe.pot()
-  PlainPot { form: pot.form, played: pot.words() }
+  PlainPot {
+    form: pot.form,
+    played: pot.words(),
+    is_breakfast: recipe.commission is not none,
+    hinted_at: recipe.hints,
+    mend_count: recipe.mends.size,
+  }
 }
