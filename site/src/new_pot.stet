@@ -107,6 +107,7 @@ view Offer(commission: Commission, title: Str, is_open: Bool, job: Job, on.choos
         aria-label={title}
         disabled={not is_open}
         checked={job == :ordered(commission)}
+        autofocus={job == :ordered(commission)}
         on.change={on.choose(:ordered(commission))}
       />
       <b>{title}</b>

@@ -1,6 +1,6 @@
 import json
 import test_tabs { BrowserTab, css, open_blank_tab, role, wait }
-import ./helpers { breakfast, two_in_6, two_in_8 }
+import ./helpers { breakfast, made_for, two_in_6, two_in_8 }
 import ./recipe { Recipe }
 import ./player {
   almost_a_vase, bests, choose_new, open_on, open_studio, save_with, open_with, play, reading,
@@ -170,6 +170,20 @@ test "on a phone, the book leaves Start, its warning and the switch in view" {
     box = tab.bounding_box(target)
     expect box.y >= 0.0 and box.y + box.height <= 568.0
   }
+}
+
+test "on a phone, the commission that Start would begin is in view, and is never a locked one" {
+  tab = open_on(made_for(:entry(:market), ""))
+  tab.resize(390, 568)
+  tab.click("New pot")
+  chosen = tab.bounding_box(css(":checked"))
+  expect tab.is_checked(role(:radio, "Market"))
+  expect chosen.y >= 0.0 and chosen.y + chosen.height <= tab.bounding_box(css(".pinned")).y
+  tab.click("Cancel")
+
+  tab.store(:local, "studio", save_with(made_for(:entry(:sorcerer), "")))
+  tab.click("New pot")
+  expect tab.is_checked(role(:radio, "Bottle"))
 }
 
 // The clock starts at 09:00 UTC on March 1, 2027. That's 23:00 on that day in Kiritimati, and 23:00
