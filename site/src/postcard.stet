@@ -36,7 +36,7 @@ fn draw_card(pen: CanvasRenderingContext2D, recipe: Recipe) {
   draw_backdrop(pen)
   write_caption(pen, pot, phrases.summary(recipe))
   if phrases.delivery(recipe) is some(delivery) {
-    write(pen, delivery, Point { x: card_width / 2.0, y: 70.0 }, 24.0, "#f6e7d0")
+    write(pen, delivery, Point { x: card_width / 2.0, y: 36.0 }, 20.0, "#f6e7d0")
   }
 
   zoom = min(900.0 / full_height(pot.form), 2.3)
