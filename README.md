@@ -18,8 +18,9 @@ that it would leave. Aim the heavy letters at the green arc, opposite the arrow,
 the arrow passes the red circle, the pot collapses. To turn it by hand, drag it, or tab to it and
 use the left and right arrows.
 
-**New pot** offers four forms, and working by eye, which hides the forecast. A finished pot gets a
-grade and a glaze, and can be saved as a picture. The wheel and the shelf are kept in the browser.
+**New pot** offers four free forms, the commissions below, and working by eye, which hides the
+forecast. A finished pot gets a grade and a glaze, and can be saved as a picture. The wheel, the
+shelf and the bests are kept in the browser.
 
 **Scrapping asks first.** Start again, and Start in New pot, ask before they scrap an unfinished pot
 of 12 letters or more, counting a word that toppled it. The question opens on Keep it, and that or
@@ -100,12 +101,13 @@ hint. These are proved:
 - **The pot that's saved is the pot that was played.** It's rebuilt from its saved words, up to the
   first that the rules refuse. After a word is accepted, it's the old pot with just that word added.
 - **A mend takes off just the last word,** records where, and leaves the pot growing. It does nothing
-  to a pot that's standing.
+  to a pot that's standing, or to a commission that has had its mend.
 - **The hint is an unused word from the list, and no unused word leaves a smaller lean.** A tie goes
   to the earliest in the list, and there's a hint as long as any word is unused. It's counted once at
-  each height.
+  each height, and a commission refuses a fourth.
 - **Starting a new pot shelves the last one if it was finished,** and otherwise leaves the shelf alone.
-  The new pot has no words, hints or mends, and the default glaze.
+  The new pot has no words, hints or mends, the default glaze, and just the commission, if any, that
+  it was started for. Words, hints and mends never change that.
 - **Starting does nothing to an unfinished pot of 12 letters or more.** That takes a scrap, which
   goes ahead exactly when the wheel holds the unfinished pot that it names, with the same words,
   hints and mends. A scrap leaves the shelf alone.
@@ -113,6 +115,15 @@ hint. These are proved:
   and a smashed pot's number isn't given out again.
 - **The tray only deals unused words from the list.**
 - **If any unused word would leave the pot standing, the tray has one that does.**
+- **A pot fills a commission exactly when** it's that commission's pot, of its form, finished with
+  all its words, and has had at most three hints and one mend. A word that topples it isn't placed.
+- **Recording a pot changes only its own commission's best,** and does so exactly when it fills it,
+  and is the first to, or has more stars than the best, or as many in fewer words.
+- **No change to the book loses a best, makes one worse, or locks a commission that was open.**
+- **The forecast of a missing word is the lean that it would leave,** after the word in hand if that's
+  another word and leaves the pot growing, and otherwise now.
+- **If the word in hand would finish the pot, the words that it's said to leave out are exactly those
+  that the pot would miss,** by eye too. With forecasts on, that's said of no other word.
 
 ### Where the proofs stop
 
@@ -124,7 +135,8 @@ hint. These are proved:
   what they give and nothing else, and shows it, is tested. The compiler checks that only
   `ask_to_discard` can smash a pot, and only `ask_to_scrap` can call the scrap. That each waits for
   a yes, and names the pot that it asked about, is tested. The compiler also checks that no handler
-  makes an empty studio, which could replace the saved one.
+  makes an empty studio or book, which could replace the saved one. That the page records a filling
+  as soon as its pot finishes, and starts only open commissions, is tested.
 - A save may have been edited by hand, so the shelf's numbers are checked each time that one is read.
   If they don't rise, or pass the count of shelved pots, the page says that it can't read the save,
   and starts afresh, or keeps what it had if it was already open. The next save puts the old text
@@ -133,7 +145,11 @@ hint. These are proved:
 ### What's only tested
 
 - The word list: that it's in alphabetical order, and that no word has left it.
-- Each form's height and limit.
+- Each form's height and limit, each commission's form and words, and which commissions are open.
+- That every commission can be filled without a hint or a mend. The daily ones repeat after 3,960
+  days, and a search fills all of those and the book's eight, with the real rules as its judge. Each
+  day's words are tested in the same way: three, different, toppling, and none from the day before.
+- That the ending tells a new best from a tie, and the count of filled dates.
 - Grading, and the figures that are shown, which use floats. Those, the hints and whole sessions are
   compared with plain trigonometry.
 - That the tray has twelve words, of which three leave the pot within half its limit, if that many
@@ -150,7 +166,16 @@ hint. These are proved:
 
 - The limit is judged after each whole word. A lean exactly on it stands.
 - A word that would topple the pot can be played, and topples it even if it reaches the top.
-- A tie for the hint goes to the word that's first in the alphabet. Hints are free, but counted.
+- A tie for the hint goes to the word that's first in the alphabet. On a free pot, hints are
+  counted but not limited.
+- By eye, any word that would reach the top with ordered words missing gets the warning, even one
+  that would topple the pot. Otherwise the lack of a warning would give that away.
+- A commission's first filling is a new best. Pots made by eye share the same bests.
+- The daily forms take turns, and each has 30 words of its own, in daily.stet. A saved pot holds only
+  its date, so changing those would change old pots, and a test fails.
+- A daily commission is named by its date. New pot offers only today's, and changes at midnight even
+  while it's open. Start again, which only a collapse offers, is the one way to retry an older one.
+- The Commissions button at the top opens New pot.
 - A collapsed pot can be mended. That takes its last word off, and leaves a seam of gold.
 - Tabs share one pot. If a tab has missed another's save, a hint, a mend, a glaze or a new pot only
   brings it up to date, and says so. On a free pot a word is played all the same, since a mend can
@@ -172,6 +197,11 @@ hint. These are proved:
 - A browser that's killed can lose its latest saves, up to about a minute of them.
 - A save with bad shelf numbers, which only editing by hand makes, isn't repaired. None of it is
   read, and if its count is the largest Int, a finished pot can't be shelved.
+- A tab that still has the page from before commissions turns the wheel's and the shelf's pots into
+  free ones when it saves. The bests are saved apart, under "book", so it can't touch them.
+- If the bests can't be read, the page says so, and the next filling puts them aside, under
+  "book.unread".
+- On a touch screen of 390 by 664, a commission's words push Hint and the tray just out of view.
 - A very large shelf is slow to open, since all its pots are drawn. Without a GPU, 100 vases take
   about 3 seconds.
 
@@ -182,11 +212,14 @@ It's all in site/src.
 | | |
 |-|-|
 | The rules | surd, letters, lean, clay, words, forms, pot, hint, deal, grade |
-| What's saved | recipe, glazes, studio |
+| Commissions | commissions, daily, and outlook, which forecasts their words |
+| What's saved | recipe, glazes, studio, book |
 | The pictures | paint, shape, motion, surface, pot_picture, wheel_picture, dial_picture |
 | The sound | sound chooses the notes, and speaker plays them |
 | The page | game has its state, phrases its wording, and app puts the views together |
 
 The page uses Stet's look, icons, dialogs, toasts, combobox and gestures. It leaves out
 widgets/shortcuts, since letters go to the word field and no key is for the whole page, and
-widgets/tooltips, since the buttons have words or familiar icons.
+widgets/tooltips, since the buttons have words or familiar icons. The book is a group of
+radio buttons, and not an extra/data_table, since it's one choice with the free forms. It isn't behind
+widgets/tabs, so that a newcomer sees it.
