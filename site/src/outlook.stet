@@ -15,6 +15,8 @@ fn reaches_top(pot: Pot, word: Str) -> Bool {
 }
 
 pub fn forecast(pot: Pot, held: Str, ordered: Str) -> Lean {
+  claim if pot.refusal(held) is not none { result == pot.clay.lean_with(ordered) }
+
   var clay = copy pot.clay
   if held != ordered and looks_past(pot, held) { clay.add(held) }
   clay.lean_with(ordered)
@@ -24,6 +26,7 @@ pub fn forecast(pot: Pot, held: Str, ordered: Str) -> Lean {
 // topple the pot is taken to stand, or the lack of a warning would give it away.
 pub fn left_out(commission: Commission, pot: Pot, held: Str, is_by_eye: Bool) -> List<Text> {
   claim every word in result { word != held and commission.missing_from(pot).has(word) }
+  claim if pot.refusal(held) is not none { result.is_empty() }
 
   if pot.refusal(held) is not none or not reaches_top(pot, held) { return [] }
   if not is_by_eye and pot.clay.lean_with(held).passes(pot.form.limit) { return [] }
