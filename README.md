@@ -11,6 +11,17 @@ until it's tall enough, and it's fired with your words all over it.
 
 It's written in Stet, whose pages are experimental. It has only been tried in Chromium.
 
+## Open questions for the owner
+
+Take back is free and unlimited, but a commission must be filled within three hints and one mend.
+Where the two clash, the commission's rule was kept.
+
+- **Should Take back work on a collapsed commission?** It doesn't, since taking off the word that
+  toppled it is a mend, and there would be no end of them. It does work on a collapsed free pot, where
+  a mend now differs only by its seam and its count.
+- **Should a hint be free at the same height, if the words below have changed?** It isn't, since
+  that's a new hint, and a commission could have any number. It's free on the very same words.
+
 ## Playing
 
 Type a word or pick one from the tray, and the dial shows where its letters would land and the lean
@@ -21,6 +32,16 @@ use the left and right arrows.
 **New pot** offers four free forms, the commissions below, and working by eye, which hides the
 forecast. A finished pot gets a grade and a glaze, and can be saved as a picture. The wheel, the
 shelf and the bests are kept in the browser.
+
+**Take back** takes the last word off an unfinished pot, and puts it in hand in place of what was
+there. Each press takes one more, down to the bare wheel, and is saved at once. The pot is as it was
+before that word, and a seam of gold at the word's end goes with it. It's free: it isn't counted or
+limited, and the grade and the count of words come from the words that stay. Hints and mends that
+were used stay used, and the ending still counts them. A collapsed commission has to be mended first.
+Two things must always hold:
+
+- Take back removes the last word and no other, and the lean then comes from all the clay that's left.
+- A finished pot never loses a word.
 
 **Scrapping asks first.** Start again, and Start in New pot, ask before they scrap an unfinished pot
 of 12 letters or more, counting a word that toppled it. The question opens on Keep it, and that or
@@ -71,12 +92,21 @@ commissions are open, as are all the filled ones.
   it's hidden. A click takes a missing word in hand.
 - **A word that would finish the pot too soon** can be played, but while it's in hand the page says
   which words it would leave out, even by eye. That pot is graded and shelved as usual.
-- **There are three hints and one mend.** Asking again at the same height is free. Start again begins
-  the same commission, with fresh ones.
+- **There are three hints and one mend.** Asking again on the same words is free, even if they were
+  taken back and played again. Start again begins the same commission, with fresh ones.
 - **The book keeps each commission's best:** most stars, then fewest words. It counts as soon as the
   pot finishes, and outlasts smashing it. A tie isn't a new best. Each date has its own, and the book
   shows today's, and how many dates have been filled.
 - The ending, the shelf and the saved picture name the commission, and say whether it was filled.
+- By eye, any word that would reach the top with ordered words missing gets the warning, even one
+  that would topple the pot. Otherwise the lack of a warning would give that away.
+- A commission's first filling is a new best. Pots made by eye share the same bests.
+- The daily forms take turns, and each has 30 words of its own, in daily.stet. A saved pot holds only
+  its date, so changing those would change old pots, and a test fails.
+- A daily commission is named by its date. New pot offers only today's, and changes at midnight even
+  while it's open. Start again, which only a collapse offers, is the one way to retry an older one.
+- The Commissions button at the top opens New pot.
+- A tab that has missed another's save plays no word on a commission. The word stays in hand.
 
 Three things must always hold:
 
@@ -168,18 +198,10 @@ hint. These are proved:
 - A word that would topple the pot can be played, and topples it even if it reaches the top.
 - A tie for the hint goes to the word that's first in the alphabet. On a free pot, hints are
   counted but not limited.
-- By eye, any word that would reach the top with ordered words missing gets the warning, even one
-  that would topple the pot. Otherwise the lack of a warning would give that away.
-- A commission's first filling is a new best. Pots made by eye share the same bests.
-- The daily forms take turns, and each has 30 words of its own, in daily.stet. A saved pot holds only
-  its date, so changing those would change old pots, and a test fails.
-- A daily commission is named by its date. New pot offers only today's, and changes at midnight even
-  while it's open. Start again, which only a collapse offers, is the one way to retry an older one.
-- The Commissions button at the top opens New pot.
 - A collapsed pot can be mended. That takes its last word off, and leaves a seam of gold.
-- Tabs share one pot. If a tab has missed another's save, a hint, a mend, a glaze or a new pot only
-  brings it up to date, and says so. On a free pot a word is played all the same, since a mend can
-  take back one that topples it. On a commission it stays in hand.
+- Tabs share one pot. If a tab has missed another's save, Take back, a hint, a mend, a glaze or a
+  new pot only brings it up to date, and says so. On a free pot a word is played all the same, since
+  one that topples it can come off again.
 - If a tab misses every save while another scraps its pot and makes one that's the same in every
   way, it can't tell the two apart, and a yes scraps the new one.
 - The word in hand floats over the pot in a ring that's tipped toward the player, so that each of
