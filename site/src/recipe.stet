@@ -9,9 +9,11 @@ pub data Recipe {
   words: List<Text> = [],
   glaze: Glaze = :celadon,
   is_by_eye: Bool = false,
-  // These hold how many letters the pot had at each hint, and after each mend.
+  // These hold how many letters the pot had at each hint, and after each mend. They only grow.
   hints: List<Int> = [],
   mends: List<Int> = [],
+  // The words that the pot had at each hint. A save from before Take back has only the heights.
+  words_at_hints: List<List<Text>>? = none,
   // A free pot has none.
   commission: Commission? = none,
 }
@@ -75,10 +77,28 @@ pub fn Recipe.is_filled(self) -> Bool {
     and @mends.size <= mends_allowed
 }
 
-pub fn Recipe.allows_hint(self) -> Bool {
-  claim result == (@commission is none or @hints.size < 3 or @hints.has(@pot().clay.letters.size))
+// Before Take back, a pot never lost a word from under a hint, so the heights tell the words.
+fn Recipe.hinted_words(self) -> List<List<Text>> {
+  if @words_at_hints is some(recorded) { return recorded }
+  var found = List<List<Text>>(), height = 0
+  for count in 0..=@words.size {
+    if @hints.has(height) { found.push(@words[..count]) }
+    if count < @words.size { height += @words[count].size }
+  }
 
-  @commission is none or @hints.size < hints_allowed or @hints.has(@pot().clay.letters.size)
+  found
+}
+
+fn Recipe.has_hint_here(self) -> Bool {
+  claim result == @hinted_words().has(@pot().words())
+
+  @hinted_words().has(@pot().words())
+}
+
+pub fn Recipe.allows_hint(self) -> Bool {
+  claim result == (@commission is none or @hints.size < 3 or @has_hint_here())
+
+  @commission is none or @hints.size < hints_allowed or @has_hint_here()
 }
 
 pub fn Recipe.allows_mend(self) -> Bool {
@@ -87,18 +107,26 @@ pub fn Recipe.allows_mend(self) -> Bool {
   @commission is none or @mends.size < mends_allowed
 }
 
-// Asking again at the same place gives the same word, so it only counts once.
+// Asking again on the same words gives the same hint, so it only counts once. Other words of the
+// same height give a new one.
 pub fn Recipe.count_hint(edit self) {
-  spec here = (old self).pot().clay.letters.size
-  spec is_counted = (old self).allows_hint() and not (old @hints).has(here)
-  claim @hints == if is_counted { old @hints + [here] } else { old @hints }
-  claim identical(self, Recipe { ..old self, hints: @hints })
+  spec here = (old self).pot()
+  spec is_counted = (old self).allows_hint() and not (old self).has_hint_here()
+  claim if not is_counted { identical(self, old self) }
+  claim if is_counted { @hints == old @hints + [here.clay.letters.size] }
+  claim if is_counted {
+    @hinted_words() == (old self).hinted_words() + [here.words()]
+  }
+
+  claim identical(self, Recipe { ..old self, hints: @hints, words_at_hints: @words_at_hints })
 
   // Asking for hints never spoils a commission.
   claim if @commission is not none and (old @hints).size <= 3 { @hints.size <= 3 }
 
-  place = @pot().clay.letters.size
-  if @allows_hint() and not @hints.has(place) { @hints.push(place) }
+  if not @allows_hint() or @has_hint_here() { return }
+  pot = @pot()
+  @words_at_hints = @hinted_words() + [pot.words()]
+  @hints.push(pot.clay.letters.size)
 }
 
 // Takes off the word that toppled the pot. A pot that's standing keeps all its words.

@@ -74,6 +74,23 @@ test "a commission allows three hints, and the last again at the same height" {
   expect Recipe { ..recipe, commission: none }.allows_hint()
 }
 
+test "a hint on other words of the same height is a new hint" {
+  var recipe = breakfast("HONEY")
+  for word in ["HONEY", "TABLE", "HONEY", "STILL", "LIGHT"] {
+    recipe.words = [word]
+    expect recipe.allows_hint() == (word != "LIGHT")
+    recipe.count_hint()
+  }
+
+  expect recipe.hints == [5, 5, 5] and recipe.hinted_words() == [["HONEY"], ["TABLE"], ["STILL"]]
+}
+
+test "a save that has only the heights of its hints gives the last again, and no other" {
+  var recipe = Recipe { ..breakfast("HONEY CREAM"), hints: [0, 5, 10] }
+  expect recipe.hinted_words() == [[], ["HONEY"], ["HONEY", "CREAM"]] and recipe.allows_hint()
+  expect recipe.add("APT") and not recipe.allows_hint()
+}
+
 test "a commission allows one mend" {
   var recipe = breakfast("CREAM")
   recipe.mend()

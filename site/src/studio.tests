@@ -74,6 +74,7 @@ data PlainPot {
   played: List<Text> = [],
   is_breakfast: Bool = false,
   hinted_at: List<Int> = [],
+  hinted_on: List<List<Text>> = [],
   mend_count: Int = 0,
 }
 
@@ -124,7 +125,11 @@ fn expect_plain_game(steps: [Step]) {
         studio.wheel.count_hint()
         height = plain.played.join("").size
         is_allowed = not plain.is_breakfast or plain.hinted_at.size < 3
-        if is_allowed and not plain.hinted_at.has(height) { plain.hinted_at.push(height) }
+        if is_allowed and not plain.hinted_on.has(plain.played) {
+          plain.hinted_at.push(height)
+          plain.hinted_on.push(plain.played)
+        }
+
         play_on_both(edit studio, edit plain, hint_for(studio))
       }
       :play_breakfast => for word in ["HONEY", "CREAM"] {
@@ -186,6 +191,7 @@ fn plain_of(recipe: Recipe) -> PlainPot {
     played: pot.words(),
     is_breakfast: recipe.commission is not none,
     hinted_at: recipe.hints,
+    hinted_on: recipe.words_at_hints else [],
     mend_count: recipe.mends.size,
   }
 }
