@@ -14,6 +14,8 @@ pub data Recipe {
   mends: List<Int> = [],
   // The words that the pot had at each hint. A save from before Take back has only the heights.
   words_at_hints: List<List<Text>>? = none,
+  // The mends that still show. Until a word is taken back, they all do.
+  seams_left: List<Int>? = none,
   // A free pot has none.
   commission: Commission? = none,
 }
@@ -21,6 +23,8 @@ pub data Recipe {
 pub fn Recipe.job(self) -> Job {
   if @commission is some(commission) { :ordered(commission) } else { :free(@form) }
 }
+
+pub fn Recipe.seams(self) -> List<Int> { @seams_left else @mends }
 
 // Saved words may have been changed by hand, so this stops at the first that the rules refuse.
 pub fn Recipe.pot(self) -> Pot {
@@ -137,7 +141,13 @@ pub fn Recipe.mend(edit self) {
   claim if is_mended { @pot().coils == before.coils[..before.coils.size - 1] }
   claim if is_mended { @words == @pot().words() and @pot().stage() == :growing }
   claim if is_mended { @mends == old @mends + [@pot().clay.letters.size] }
-  claim identical(self, Recipe { ..old self, words: @words, mends: @mends })
+  claim if is_mended { @seams() == (old self).seams() + [@pot().clay.letters.size] }
+  claim identical(self, Recipe {
+    ..old self,
+    words: @words,
+    mends: @mends,
+    seams_left: @seams_left,
+  })
 
   // Mending never spoils a commission.
   claim if @commission is not none and (old @mends).size <= 1 { @mends.size <= 1 }
@@ -146,6 +156,29 @@ pub fn Recipe.mend(edit self) {
   if pot.stage() != :collapsed or not @allows_mend() { return }
   @words.truncate(pot.coils.size - 1)
   proof builds_again(@pot(), pot)
-  @mends.push(@pot().clay.letters.size)
+  place = @pot().clay.letters.size
+  @mends.push(place)
+  if edit @seams_left is some(seams) { seams.push(place) }
   proof builds_again(@pot(), pot)
+}
+
+// Taking off the word that toppled a commission is a mend, and it only has one of those.
+pub fn Recipe.allows_take_back(self) -> Bool {
+  pot = @pot()
+  match pot.stage() {
+    :growing => not pot.coils.is_empty()
+    :collapsed => @commission is none
+    :finished => false
+  }
+}
+
+pub fn Recipe.take_back(edit self) {
+  if not @allows_take_back() { return }
+
+  // An old save's heights are about to stop telling which words its hints were for.
+  @words_at_hints = @hinted_words()
+  pot = @pot()
+  @words.truncate(pot.coils.size - 1)
+  height = @pot().clay.letters.size
+  @seams_left = @seams().filter(seam => seam <= height)
 }

@@ -1,4 +1,4 @@
-import ./helpers { all_but_cream, breakfast, two_in_6 }
+import ./helpers { all_but_cream, breakfast, pot_of, two_in_6 }
 
 test "saved words count only as far as the rules allow" {
   var recipe = Recipe { words: ["CLAY", each("CLAY", "QQQ"), "KILN"] }
@@ -97,4 +97,58 @@ test "a commission allows one mend" {
   expect recipe.words.is_empty() and recipe.add("CREAM")
   recipe.mend()
   expect recipe.words == ["CREAM"] and recipe.mends == [0]
+}
+
+test "taking back leaves the pot of the words before the last, down to the bare wheel" {
+  var recipe = Recipe { words: ["LIP", "LIFT", "MUMMY"] }
+  for left in ["LIP LIFT", "LIP", ""] {
+    expect recipe.allows_take_back()
+    recipe.take_back()
+    expect recipe.pot() == pot_of(:vase, left) and recipe.words.join(" ") == left
+  }
+
+  expect not recipe.allows_take_back() and recipe.mends.is_empty() and recipe.seams().is_empty()
+}
+
+test "nothing is taken back from a bare wheel, a finished pot or a collapsed commission" {
+  before = each(
+    Recipe {},
+    breakfast(two_in_6),
+    Recipe { ..breakfast(two_in_6), commission: none },
+    breakfast("HONEY CREAM MUMMY"),
+    Recipe { ..breakfast("HONEY CREAM MUMMY"), mends: [0] },
+  )
+  var recipe = copy before
+  recipe.take_back()
+  expect recipe == before and not recipe.allows_take_back()
+}
+
+test "taking back goes by the words that count, and brings back none that were refused" {
+  var recipe = Recipe { words: ["LIP", "LIFT", each("LIP", "QQQ"), "FIRE"] }
+  recipe.take_back()
+  expect recipe.words == ["LIP"]
+}
+
+test "a seam goes with the word that it ends, and a later mend there makes a new one" {
+  var recipe = Recipe { words: ["LIP", "LIFT", "FIRE"], mends: [0, 3, 7, 7] }
+  recipe.take_back()
+  expect recipe.seams() == [0, 3, 7, 7]
+  recipe.take_back()
+  expect recipe.add("LIFT") and recipe.seams() == [0, 3]
+  expect recipe.add("MUMMY")
+  recipe.mend()
+  expect recipe.seams() == [0, 3, 7]
+  for _ in 0..2 { recipe.take_back() }
+  expect recipe.seams() == [0] and recipe.mends == [0, 3, 7, 7, 7]
+}
+
+test "taking back gives a commission no hint or mend, even in a save that has only heights" {
+  var recipe = Recipe { ..breakfast("HONEY CREAM"), hints: [0, 5, 10], mends: [10] }
+  recipe.take_back()
+  expect recipe.allows_hint() and not recipe.allows_mend() and recipe.seams().is_empty()
+  expect recipe.add("TABLE") and not recipe.allows_hint()
+  recipe.take_back()
+  expect recipe.add("CREAM") and recipe.allows_hint()
+  recipe.count_hint()
+  expect recipe.hints == [0, 5, 10] and recipe.mends == [10]
 }

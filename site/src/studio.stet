@@ -72,6 +72,7 @@ spec fn is_bare(wheel: Recipe, job: Job, is_by_eye: Bool) -> Bool {
     and wheel.hints.is_empty()
     and wheel.mends.is_empty()
     and wheel.words_at_hints is none
+    and wheel.seams().is_empty()
 }
 
 pub fn Studio.discard(edit self, number: Int) {

@@ -59,6 +59,7 @@ type Step =
   | play(u16)
   | play_hint
   | mend
+  | take_back
   | finish
   | start(Form, is_agreed: Bool)
   | take_breakfast(is_agreed: Bool)
@@ -76,6 +77,7 @@ data PlainPot {
   hinted_at: List<Int> = [],
   hinted_on: List<List<Text>> = [],
   mend_count: Int = 0,
+  seams: List<Int> = [],
 }
 
 fn PlainPot.has_fallen(self) -> Bool {
@@ -114,6 +116,15 @@ test "so does one that goes on from a filled Breakfast, with another under way" 
   expect_plain_game(begin + [:finish] + begin + steps)
 }
 
+// Sessions of all the steps seldom stay on one pot for long enough to come back to a hint or a
+// seam.
+test "so does one that goes up and down a single pot" (picks: List<u8>, is_ordered: Bool) {
+  set_time_limit(2m)
+  moves: List<Step> = [:play_hint, :play_breakfast, :mend, :take_back, :take_back]
+  begin: Step = if is_ordered { :take_breakfast(true) } else { :start(:vase, true) }
+  expect_plain_game([begin] + picks.map(pick => moves.get(Int(pick) % 7) else :play(pick)))
+}
+
 fn expect_plain_game(steps: [Step]) {
   var studio = Studio(), plain = PlainPot {}, shelf = List<(Int, PlainPot)>(), made = 0
   var book = Book(), best: (Int, Int)? = none
@@ -143,6 +154,15 @@ fn expect_plain_game(steps: [Step]) {
         if plain.has_fallen() and not (plain.is_breakfast and plain.mend_count == 1) {
           _ = plain.played.pop()
           plain.mend_count += 1
+          plain.seams.push(plain.played.join("").size)
+        }
+      }
+      :take_back => {
+        studio.wheel.take_back()
+        is_fixed = if plain.has_fallen() { plain.is_breakfast } else { plain.is_tall() }
+        end = plain.played.join("").size
+        if not is_fixed and plain.played.pop() is not none {
+          plain.seams.retain(seam => seam != end)
         }
       }
       :start(_, is_agreed) | :take_breakfast(is_agreed) => {
@@ -180,6 +200,7 @@ fn expect_plain_game(steps: [Step]) {
     expect json.decode<Book>(json.encode(book)) == book
     expect json.decode<Studio>(json.encode(studio)) == studio
     expect plain_of(studio.wheel) == plain
+    expect (studio.wheel.pot().clay.lean.size() - plain_lean(plain.played.join(""))).abs() < 1e-9
     expect studio.shelf.map(piece => (piece.number, plain_of(piece.recipe))) == shelf
   }
 }
@@ -193,5 +214,6 @@ fn plain_of(recipe: Recipe) -> PlainPot {
     hinted_at: recipe.hints,
     hinted_on: recipe.words_at_hints else [],
     mend_count: recipe.mends.size,
+    seams: recipe.seams(),
   }
 }

@@ -73,6 +73,6 @@ pub fn surface_of(recipe: Recipe, fired: F64) -> Surface {
     body: from.body.toward(to.body, share),
     lettering: from.lettering.toward(to.lettering, share),
     gloss: blend(from.gloss, to.gloss, share),
-    seams: recipe.mends,
+    seams: recipe.seams(),
   }
 }
