@@ -7,6 +7,9 @@ form { margin-bottom: var(--completions-height) }
 
 form button { height: 3rem; margin: 0; padding-inline: 1.1rem }
 
+/* The icon goes over the words, so that a phone's field still has room for a long word. */
+form .take-back { flex-direction: column; gap: 0.1rem; padding: 0 0.4rem; font-size: 0.75rem; line-height: 1.2 }
+
 form :global(input) {
   flex: 1;
   width: 0;
@@ -17,3 +20,9 @@ form :global(input) {
 }
 
 form :global(input::placeholder) { font-weight: 400; letter-spacing: 0; text-transform: none }
+
+@media (max-width: 28rem) {
+  form { gap: 0.35rem }
+  form button { padding-inline: 0.7rem }
+  form :global(input) { padding-inline: 0.5rem; font-size: max(1rem, 4.6vw); letter-spacing: 0.03em }
+}

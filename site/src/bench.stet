@@ -1,8 +1,9 @@
 // Where the player chooses the next word.
+import icons { Icon }
 import widgets/combobox
 import ./game
 import ./phrases
-import ./tray { Tray, WeightKey }
+import ./tray { Tray, WeightKey, offer_to_play }
 import ./words
 
 const most_completions = 6
@@ -29,6 +30,17 @@ pub view Bench() {
       }
     </p>
     <form on.submit={game.play()}>
+      <button
+        type="button"
+        class="take-back"
+        disabled={not game.recipe.allows_take_back()}
+        on.click={
+          game.take_back()
+          offer_to_play(event)
+        }
+      >
+        <Icon name={icons.undo_2}/>"Take back"
+      </button>
       <combobox.Combobox
         id="word"
         aria-label="Your word"

@@ -1,5 +1,7 @@
 import test_tabs { css, role }
-import ./player { open_studio, open_with, play, reading }
+import ./examples { example }
+import ./player { open_studio, open_with, play, reading, save_with }
+import ./recipe { Recipe }
 
 with test_tabs
 
@@ -167,4 +169,80 @@ test "the verdict is about the pot that's there now, whatever was entered before
     expect reading(tab, "#verdict") == reading(fresh, "#verdict")
     fresh.close()
   }
+}
+
+test "Take back puts the last word in hand, in place of what was there, and it's unused again" {
+  tab = open_studio()
+  play(tab, "lip lift fire")
+  tab.type("Your word", "CLA")
+  tab.click("Take back")
+  expect reading(tab, "#height") == "7 of 120 letters" and reading(tab, "#lean b") == "8.4"
+  expect reading(tab, "#advice").ends_with("The next word starts at 8.")
+  expect tab.value("Your word") == "FIRE" and tab.is_focused("Your word")
+  expect reading(tab, "#verdict") == "FIRE would steady it to 4.2."
+  play(tab, "tall fire")
+  expect reading(tab, "#height") == "15 of 120 letters" and reading(tab, "#lean b") == "6.6"
+}
+
+test "each press takes one more word, down to the bare wheel, and is saved" {
+  set_time_limit(2m)
+  tab = open_studio()
+  expect tab.is_disabled("Take back")
+  play(tab, "lip lift fire")
+  tab.reload()
+
+  // The keyboard stays on the button, so that a second Enter doesn't play the word again.
+  tab.focus("Take back")
+  for (letters, lean, word) in [(7, "8.4", "FIRE"), (3, "6.3", "LIFT"), (0, "0.0", "LIP")] {
+    tab.press("enter")
+    expect reading(tab, "#height") == "{letters} of 120 letters" and reading(tab, "#lean b") == lean
+    expect tab.value("Your word") == word
+  }
+
+  expect tab.is_disabled("Take back")
+  tab.reload()
+  expect reading(tab, "#height") == "0 of 120 letters" and tab.is_disabled("Take back")
+}
+
+test "a word from an old save can be taken back, to a lean that's exactly on the limit" {
+  tab = open_studio()
+  old_save = """
+    \{"wheel": \{"form": "vase", "words": ["BID", "TONIC", "HAND"], "glaze": "celadon",
+      "is_by_eye": false, "hints": [], "mends": [], "commission": null},
+     "shelf": [], "shelved_count": 0}
+    """
+  tab.store(:local, "studio", old_save)
+  tab.reload()
+  tab.click("Take back")
+  expect reading(tab, "#height") == "8 of 120 letters" and reading(tab, "#lean b") == "15.0"
+  tab.type("Your word", "lip")
+  expect reading(tab, "#verdict") == "LIP would steady it to 8.7."
+  tab.press("enter")
+  expect reading(tab, "#lean b") == "8.7"
+}
+
+test "Take back, in a tab that has missed a save, only catches up" {
+  set_time_limit(2m)
+  tab = open_with("vase", "LIP LIFT")
+  tab.type("Your word", "CLA")
+  tab.store(:local, "studio", save_with(Recipe { words: ["LIP", "LIFT", "FIRE"] }), is_heard: false)
+  tab.click("Take back")
+  expect reading(tab, "#height") == "11 of 120 letters" and tab.value("Your word") == "CLA"
+  expect tab.has_text(css("body"), "The pot has changed in another tab")
+  tab.click("Take back")
+  expect reading(tab, "#height") == "7 of 120 letters" and tab.value("Your word") == "FIRE"
+
+  // Nor does it take a word off a pot that has been finished meanwhile.
+  tab.store(:local, "studio", save_with(example(:bowl)), is_heard: false)
+  tab.click("Take back")
+  expect tab.stored(:local, "studio") == save_with(example(:bowl))
+}
+
+test "two tabs take turns taking words back, and each holds the one that it took" {
+  first = open_with("vase", "LIP LIFT FIRE")
+  second = open_studio()
+  first.click("Take back")
+  second.click("Take back")
+  expect first.value("Your word") == "FIRE" and second.value("Your word") == "LIFT"
+  for tab in [first, second] { expect reading(tab, "#height") == "3 of 120 letters" }
 }

@@ -114,6 +114,12 @@ pub fn play() {
 
 pub fn mend() { change_shown_pot(it => it.wheel.mend()) }
 
+pub fn take_back() {
+  if not @recipe.allows_take_back() { return }
+  last_word = copy @pot.coils[@pot.coils.size - 1].word
+  if change_shown_pot(it => it.wheel.take_back()) { hold(last_word) }
+}
+
 pub fn glaze_with(glaze: Glaze) { change_shown_pot(it => it.wheel.glaze = glaze) }
 
 // The pot that the latest question was about, until another tab changes the wheel. Even if that tab
