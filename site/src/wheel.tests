@@ -1,5 +1,5 @@
 import test_tabs { BrowserTab, TestColor, css, wait }
-import ./player { almost_a_vase, open_studio, open_with, play, scene_colors }
+import ./player { almost_a_vase, open_studio, open_with, play, reading, scene_colors }
 
 with test_tabs
 
@@ -151,6 +151,39 @@ test "a mend leaves a seam of gold" {
   tab.click("Mend it")
   play(tab, "lift")
   expect first_turn(tab).any(is_gold)
+}
+
+test "a seam stays until the word that it ends is taken back" {
+  set_time_limit(2m)
+  tab = open_with("vase", "LIP LIFT MUMMY")
+  tab.click("Mend it")
+  play(tab, "fire")
+
+  // This brings the end of LIFT to the front, where the end of LIP was.
+  for _ in 0..4 { tab.press_in(css("#wheel"), "left") }
+  expect seam_line(tab).any(is_gold)
+  tab.click("Take back")
+  tab.press("enter")
+  expect seam_line(tab).any(is_gold)
+  tab.double_click("Take back")
+  play(tab, "lift fire")
+  expect reading(tab, "#height") == "11 of 120 letters" and not seam_line(tab).any(is_gold)
+}
+
+fn seam_line(tab: BrowserTab) -> List<TestColor> {
+  wait(1s)
+  scene_colors(tab, List.filled_by(24, step => 250 + 3 * step), [562])
+}
+
+test "a pot looks just as it did before the word that's taken back" {
+  set_time_limit(2m)
+  tab = open_with("vase", "LIP LIFT FIRE")
+  before = first_turn(tab) + second_turn(tab)
+  play(tab, "tall")
+  expect first_turn(tab) + second_turn(tab) != before
+  tab.click("Take back")
+  tab.type("Your word", "")
+  expect first_turn(tab) + second_turn(tab) == before
 }
 
 fn is_gold(color: TestColor) -> Bool { color.r > 220 and color.g > 170 and color.b < 120 }
