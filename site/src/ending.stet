@@ -29,6 +29,9 @@ pub view Collapse() {
           <Icon name={icons.bandage}/>"Mend it"
         </button>
       }
+      if game.recipe.allows_take_back() {
+        <button on.click={game.take_back()}><Icon name={icons.undo_2}/>"Take back"</button>
+      }
       <button on.click={game.start_again()}>"Start again"</button>
     </div>
   </section>

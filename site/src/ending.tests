@@ -22,6 +22,27 @@ test "passing the limit collapses the pot, and a mend takes off just the last wo
   expect reading(tab, "#lean b") == "8.3"
 }
 
+test "the word that toppled a free pot can be taken back, which isn't a mend" {
+  tab = open_with("vase", "{almost_a_vase} MAMMOTH")
+  tab.click("Take back")
+  expect reading(tab, "#height") == "116 of 120 letters"
+  expect tab.value("Your word") == "MAMMOTH" and tab.is_focused("Your word")
+  play(tab, "glaze")
+  expect reading(tab, "#outcome") == "27 words, average lean 8.7, no hints"
+  expect not tab.is_visible("Take back")
+}
+
+test "the ending counts a hint and a mend whose words were taken back" {
+  set_time_limit(2m)
+  tab = open_with("vase", almost_a_vase)
+  tab.click("Hint")
+  play(tab, "mammoth")
+  tab.click("Mend it")
+  tab.click("Take back")
+  play(tab, "coil glaze")
+  expect reading(tab, "#outcome") == "27 words, average lean 8.7, 1 hint, 1 mend"
+}
+
 test "a collapsed pot can be started again" {
   tab = open_studio()
   play(tab, "mammoth")
