@@ -20,6 +20,12 @@ test "reading the help keeps a half-typed word" {
   expect tab.count(css("dialog")) == 0 and tab.value("Your word") == "zzz"
 }
 
+test "How to play mentions Take back" {
+  tab = open_studio()
+  tab.click("How to play")
+  expect tab.has_text(css("dialog"), "Take back takes the last word off an unfinished pot")
+}
+
 test "the page fits a phone, from the middle of a pot to its end" {
   tab = open_with("vase", almost_a_vase)
   tab.resize(each(320, 390, 980), 720)

@@ -26,6 +26,11 @@ pub view HelpDialog(on.close) {
         "The list has {words.all.size.with_commas()} words, and each can be used once in a pot. "
         "A hint picks the unused word that leaves the smallest lean."
       </p>
+      <p>
+        <b>"Take back"</b>
+        " takes the last word off an unfinished pot and puts it in your hand. It’s free, as often as "
+        "you like, but hints and mends stay used, and a collapsed commission has to be mended first."
+      </p>
       <h3>"Commissions"</h3>
       <p>
         "A commission orders heavy words. To place one, first lean the pot the other way. Each "
