@@ -1,8 +1,9 @@
 // What's saved of a pot. The pot itself is always built again from its words, by the rules.
+import ./clay { is_lean_of }
 import ./commissions { Commission, Job, hints_allowed, mends_allowed }
 import ./forms { Form }
 import ./glazes { Glaze }
-import ./pot { Coil, Pot, builds_again }
+import ./pot { Coil, Pot, builds_again, letters_of }
 
 pub data Recipe {
   form: Form = :vase,
@@ -164,6 +165,11 @@ pub fn Recipe.mend(edit self) {
 
 // Taking off the word that toppled a commission is a mend, and it only has one of those.
 pub fn Recipe.allows_take_back(self) -> Bool {
+  claim result
+    == (not @pot().coils.is_empty()
+      and @pot().stage() != :finished
+      and not (@pot().stage() == :collapsed and @commission is not none))
+
   pot = @pot()
   match pot.stage() {
     :growing => not pot.coils.is_empty()
@@ -173,12 +179,45 @@ pub fn Recipe.allows_take_back(self) -> Bool {
 }
 
 pub fn Recipe.take_back(edit self) {
+  spec before = (old self).pot()
+  spec is_taken = (old self).allows_take_back()
+  claim if not is_taken { identical(self, old self) }
+  claim if is_taken { @pot().coils == before.coils[..before.coils.size - 1] }
+  claim if is_taken { @words == @pot().words() and @pot().stage() == :growing }
+  claim if is_taken {
+    letters_left = letters_of(before.coils[..before.coils.size - 1]).size
+    @seams() == (old self).seams().filter(seam => seam <= letters_left)
+  }
+
+  claim identical(self, Recipe {
+    ..old self,
+    words: @words,
+    words_at_hints: @words_at_hints,
+    seams_left: @seams_left,
+  })
+
+  // A finished pot never loses a word.
+  claim if before.stage() == :finished { @words == old @words }
+
+  // The lean comes from all the clay that's left, and the word can be played again.
+  claim is_lean_of(@pot().clay.lean, letters_of(@pot().coils))
+  claim if is_taken {
+    @pot().refusal(before.coils[before.coils.size - 1].word) is none
+  }
+
+  // It gives no hint or mend back, and never stands a fallen commission up.
+  claim @hints == old @hints and @hinted_words() == (old self).hinted_words()
+  claim @mends == old @mends
+  claim if @commission is not none { @pot().stage() == before.stage() }
+
   if not @allows_take_back() { return }
 
   // An old save's heights are about to stop telling which words its hints were for.
   @words_at_hints = @hinted_words()
   pot = @pot()
   @words.truncate(pot.coils.size - 1)
+  proof builds_again(@pot(), pot)
   height = @pot().clay.letters.size
   @seams_left = @seams().filter(seam => seam <= height)
+  proof builds_again(@pot(), pot)
 }
