@@ -31,7 +31,8 @@ pub fn Studio.start(edit self, job: Job, is_by_eye: Bool) {
 
   // Starting a pot never loses a finished one, and never shelves any other.
   claim if (old @wheel).pot().stage() == :finished {
-    @shelf == old @shelf + [Piece { number: @shelved_count, recipe: old @wheel }]
+    recipe = Recipe { ..old @wheel, words_at_hints: none }
+    @shelf == old @shelf + [Piece { number: @shelved_count, recipe }]
   } else {
     @shelf == old @shelf
   }
@@ -45,6 +46,8 @@ pub fn Studio.start(edit self, job: Job, is_by_eye: Bool) {
   pot = @wheel.pot()
   if pot.needs_yes_to_scrap() { return }
   if pot.stage() == :finished {
+    // A shelved pot gets no more hints, and the words under its old ones would slow every save.
+    @wheel.words_at_hints = none
     @shelved_count += 1
     @shelf.push(Piece { number: @shelved_count, recipe: @wheel })
   }

@@ -182,7 +182,7 @@ fn expect_plain_game(steps: [Step]) {
 
         if plain.is_tall() and not plain.has_fallen() {
           made += 1
-          shelf.push((made, plain))
+          shelf.push((made, PlainPot { ..plain, hinted_on: [] }))
         }
 
         plain = next
