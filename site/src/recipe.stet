@@ -84,6 +84,9 @@ pub fn Recipe.is_filled(self) -> Bool {
 
 // Before Take back, a pot never lost a word from under a hint, so the heights tell the words.
 fn Recipe.hinted_words(self) -> List<List<Text>> {
+  claim if @words_at_hints is some(recorded) { result == recorded }
+  claim if @words_at_hints is none and @hints.is_empty() { result.is_empty() }
+
   if @words_at_hints is some(recorded) { return recorded }
   var found = List<List<Text>>(), height = 0
   for count in 0..=@words.size {
