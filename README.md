@@ -132,12 +132,17 @@ hint. These are proved:
   first that the rules refuse. After a word is accepted, it's the old pot with just that word added.
 - **A mend takes off just the last word,** records where, and leaves the pot growing. It does nothing
   to a pot that's standing, or to a commission that has had its mend.
+- **Take back removes the last word and no other,** exactly when the pot has a word, and is growing
+  or is a collapsed free pot. Otherwise it changes nothing, so a finished pot never loses a word. The
+  pot is left growing, with the lean of all the clay that's left, and the word can be played again.
+  Just the seams above its new height go.
+- **Take back gives no hint or mend back,** and never stands a collapsed commission up.
 - **The hint is an unused word from the list, and no unused word leaves a smaller lean.** A tie goes
-  to the earliest in the list, and there's a hint as long as any word is unused. It's counted once at
-  each height, and a commission refuses a fourth.
+  to the earliest in the list, and there's a hint as long as any word is unused. It's counted unless
+  the pot has had one on the very same words, and a commission refuses a fourth.
 - **Starting a new pot shelves the last one if it was finished,** and otherwise leaves the shelf alone.
   The new pot has no words, hints or mends, the default glaze, and just the commission, if any, that
-  it was started for. Words, hints and mends never change that.
+  it was started for. Words, hints, mends and Take back never change that.
 - **Starting does nothing to an unfinished pot of 12 letters or more.** That takes a scrap, which
   goes ahead exactly when the wheel holds the unfinished pot that it names, with the same words,
   hints and mends. A scrap leaves the shelf alone.
@@ -184,6 +189,8 @@ hint. These are proved:
   compared with plain trigonometry.
 - That the tray has twelve words, of which three leave the pot within half its limit, if that many
   can, and that otherwise the three are made up by chance with words that stand.
+- Working out which words an old save's hints were for, since it has only their heights.
+- That Take back puts its word in hand, and only catches up in a tab that has missed a save.
 - Saving and loading, with an old save, damaged ones, two tabs, and a tab that has missed a save.
 - The page, whose tests read back its figures and sample pixels of its canvases. They see that the
   lettering, the numbers on the dial and the wheel, and the saved picture differ where they should,
@@ -198,6 +205,8 @@ hint. These are proved:
 - A word that would topple the pot can be played, and topples it even if it reaches the top.
 - A tie for the hint goes to the word that's first in the alphabet. On a free pot, hints are
   counted but not limited.
+- Take back is beside the word field. After a click of the mouse, Enter plays the word again, while
+  from the keyboard the focus stays on the button. A seam at the very foot ends no word, so it stays.
 - A collapsed pot can be mended. That takes its last word off, and leaves a seam of gold.
 - Tabs share one pot. If a tab has missed another's save, Take back, a hint, a mend, a glaze or a
   new pot only brings it up to date, and says so. On a free pot a word is played all the same, since
@@ -221,6 +230,9 @@ hint. These are proved:
   read, and if its count is the largest Int, a finished pot can't be shelved.
 - A tab that still has the page from before commissions turns the wheel's and the shelf's pots into
   free ones when it saves. The bests are saved apart, under "book", so it can't touch them.
+- A tab that still has the page from before Take back keeps the counts of hints and mends when it
+  saves. But it brings back seams that had gone, and forgets the words under each hint, so one at the
+  same height is free again.
 - If the bests can't be read, the page says so, and the next filling puts them aside, under
   "book.unread".
 - On a touch screen of 390 by 664, a commission's words push Hint and the tray just out of view.
