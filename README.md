@@ -128,37 +128,39 @@ hint. These are proved:
   collapsed or reached the top, and a finished pot was within the limit after every word.
 - **A word is accepted exactly when** it's in the list, it's not yet in this pot, and the pot is
   still growing. A refused word changes nothing.
-- **The pot that's saved is the pot that was played.** It's rebuilt from its saved words, up to the
-  first that the rules refuse. After a word is accepted, it's the old pot with just that word added.
+- **A pot's words give back the same pot.** It's rebuilt from them, up to the first that the rules
+  refuse. After a word is accepted, it's the old pot with just that word added.
 - **A mend takes off just the last word,** records where, and leaves the pot growing. It does nothing
   to a pot that's standing, or to a commission that has had its mend.
-- **Take back removes the last word and no other,** exactly when the pot has a word, and is growing
-  or is a collapsed free pot. Otherwise it changes nothing, so a finished pot never loses a word. The
-  pot is left growing, with the lean of all the clay that's left, and the word can be played again.
-  Just the seams above its new height go.
-- **Take back gives no hint or mend back,** and never stands a collapsed commission up.
+- **Take back removes the last word and no other.** The pot is left growing, with the lean of all the
+  clay that's left, and the word can be played again. Just the seams above its new height go, and no
+  hint or mend is given back.
+- **Take back does nothing to a finished pot,** a bare wheel or a collapsed commission. It works on
+  every other pot.
 - **The hint is an unused word from the list, and no unused word leaves a smaller lean.** A tie goes
   to the earliest in the list, and there's a hint as long as any word is unused. It's counted unless
   the pot has had one on the very same words, and a commission refuses a fourth.
 - **Starting a new pot shelves the last one if it was finished,** and otherwise leaves the shelf alone.
   The new pot has no words, hints or mends, the default glaze, and just the commission, if any, that
-  it was started for. Words, hints, mends and Take back never change that.
-- **Starting does nothing to an unfinished pot of 12 letters or more.** That takes a scrap, which
-  goes ahead exactly when the wheel holds the unfinished pot that it names, with the same words,
-  hints and mends. A scrap leaves the shelf alone.
+  it was started for. Words, hints, mends and Take back never change a pot's commission.
+- **An unfinished pot of 12 letters or more has to be scrapped before another can start.** A scrap
+  goes ahead exactly when the pot that was asked about is still on the wheel, unfinished, with the
+  same words, hints and mends. It leaves the shelf alone.
 - **Only a smash takes a pot off the shelf, and it takes only that one.** No two pots share a number,
   and a smashed pot's number isn't given out again.
 - **The tray only deals unused words from the list.**
 - **If any unused word would leave the pot standing, the tray has one that does.**
 - **A pot fills a commission exactly when** it's that commission's pot, of its form, finished with
   all its words, and has had at most three hints and one mend. A word that topples it isn't placed.
-- **Recording a pot changes only its own commission's best,** and does so exactly when it fills it,
-  and is the first to, or has more stars than the best, or as many in fewer words.
-- **No change to the book loses a best, makes one worse, or locks a commission that was open.**
+- **A pot that fills a commission becomes its best exactly when** it's the first to fill it, or has
+  more stars than the best, or as many in fewer words. No other pot does, and no other best changes.
+  Working out a pot's stars and its count of words is only tested.
+- **Recording a pot never loses a best, makes one worse, or locks a commission that was open.**
+  Keeping the bests after a reload isn't proved, and full storage can lose one (see Limits).
 - **The forecast of a missing word is the lean that it would leave,** after the word in hand if that's
   another word and leaves the pot growing, and otherwise now.
-- **If the word in hand would finish the pot, the words that it's said to leave out are exactly those
-  that the pot would miss,** by eye too. With forecasts on, that's said of no other word.
+- **A word that would finish the pot too soon gets a warning,** which names exactly the words that
+  the pot would miss, by eye too. With forecasts on, no other word gets that warning.
 
 ### Where the proofs stop
 
@@ -166,12 +168,13 @@ hint. These are proved:
   than any pot's.
 - They take one definition as given: a + b√3 is at least 0 when the term with the larger square isn't
   negative. That's tested against floats, and on close calls.
-- They're about the rules' functions. That the page calls them with the right pot and word, saves
-  what they give and nothing else, and shows it, is tested. The compiler checks that only
-  `ask_to_discard` can smash a pot, and only `ask_to_scrap` can call the scrap. That each waits for
-  a yes, and names the pot that it asked about, is tested. The compiler also checks that no handler
-  makes an empty studio or book, which could replace the saved one. That the page records a filling
-  as soon as its pot finishes, and starts only open commissions, is tested.
+- They're about the rules, and not the page or the browser's storage. It's only tested that the page
+  gives the rules the right pot and word, shows their answer, and saves that and nothing else. The same
+  goes for withholding a fourth hint, recording a best as soon as its pot finishes, and starting only
+  open commissions.
+- The compiler checks that a smash or a scrap can only come from the code that asks its question,
+  and that no button makes an empty shelf or book, which could replace the saved one. That each
+  question waits for a yes, and acts on the pot that it asked about, is only tested.
 - A save may have been edited by hand, so the shelf's numbers are checked each time that one is read.
   If they don't rise, or pass the count of shelved pots, the page says that it can't read the save,
   and starts afresh, or keeps what it had if it was already open. The next save puts the old text
@@ -226,6 +229,8 @@ hint. These are proved:
 ## Limits
 
 - A browser that's killed can lose its latest saves, up to about a minute of them.
+- If the browser's storage is full both when a commission is filled and when its pot is shelved, a
+  reload can lose that best, even once there's room again. That's a bug, and REVIEWS.md has it.
 - A save with bad shelf numbers, which only editing by hand makes, isn't repaired. None of it is
   read, and if its count is the largest Int, a finished pot can't be shelved.
 - A tab that still has the page from before commissions turns the wheel's and the shelf's pots into
