@@ -55,3 +55,60 @@ README.md names each of these. I saw them all.
 README.md's two limits about tabs on older pages didn't show. Under `stet run`, each older page saved
 nothing once the present one had been opened, and said that it couldn't save. The older of them did
 turn Breakfast into a free pot after the site's storage had been cleared. I didn't try release builds.
+
+## 2027-01-09, a second review, at ab01c5a
+
+This looked where the first didn't, on release builds in Chromium. The code hasn't changed, so the
+first review's two bugs are still open.
+
+Tried: what covers what while a word is typed, in windows from 320 by 200 to 1366 by 625; a reset of
+the GPU; older releases, in a tab left open and after a rollback; and shelves of 365 and 1,000 pots.
+Nothing was wrong with 16 time zones (unknown ones too), six locales, blocked storage, Back to a
+cached page, a frozen tab, a word that's still being composed, scrapping from the keyboard, or a double
+click on Smash it. I read the whole word list. A search for a finished pot whose average is exactly
+on a grade's line, where floats could decide its stars, found none.
+
+### Bugs
+
+**1. The completions can hide the warning that a word would finish a commission too soon.**
+
+- Input: on a touch screen of 360 by 640, start Breakfast, and play HONEY TABLE STILL LIGHT SPOON FIRE
+  SILT BUTTER SOFT. With the page at its top, tap the word field, type WATER, and press Enter.
+- Right answer: before Enter, "WATER would reach the top and leave out CREAM" can be read, as it can
+  at 390 by 664. README.md says that while such a word is in hand, "the page says which words it
+  would leave out".
+- What it did: WATERFALL, WATERCOLOR and WATERMELON opened above the field, and covered all of the
+  warning and all of the forecast. What showed was a green forecast on the dial, and CREAM's "12.3
+  stands". Enter finished the bowl with "Didn’t fill Breakfast: it missed CREAM", which can't be
+  taken back.
+- It's the same at 375 by 553. With a mouse at 940 by 800, three quarters of the warning is covered.
+- It happens at the ticket's 390 by 664 too. With the same words on Market, the forecast is covered,
+  and the warning is cut to "leave out LEMON, MANGO", without GUMBO.
+- Free pots lose their forecast in the same way. At 375 by 553, on a vase of LIP LIFT, most of "MOON
+  would topple it" is covered.
+
+**2. After the browser resets its GPU, the shelf's pots and the dial are blank.** Nothing saved is lost.
+
+- Input: finish a bowl with HONEY CREAM EVERYTHING CONVERSATION OLIVE GRANDMOTHER, start a vase, and
+  play LIP LIFT. Then reset the GPU, as a driver's crash does. I sent DevTools' `Browser.crashGpuProcess`
+  to a Chromium that was started with `--use-angle=swiftshader --use-gl=angle
+  --enable-unsafe-swiftshader --ignore-gpu-blocklist --enable-gpu-rasterization`.
+- Right answer: the pictures come back, as the pot on the wheel does. The browser restored every
+  canvas, and the brief has an arrow that shows the lean.
+- What it did: the dial, with its arrow and limit, was gone until the next letter was typed. The
+  shelved bowl and the four pots on the wall were gone until a reload, with no word of why.
+
+### For the owner to decide
+
+- **In a short, narrow window, the dial and the word field can't be seen together.** On a phone held
+  sideways, at 844 by 390, the dial runs from 131 to 524 pixels down the page, and the field starts
+  at 674. It's much the same at 960 by 540, which is 1920 by 1080 zoomed to 200%. Working by eye then
+  means scrolling for each word. At 320 by 200, which is 1280 by 800 at 400%, New pot's footer covers
+  all but 7 pixels of its choices. No ticket asks for these sizes.
+- **A year of daily pots takes about 8 seconds to open.** That's 365 vases without a GPU, and 1,000
+  took about 20. README.md names this limit. Once the page was open, a word took under a second.
+- **Rolling the site back loses part of a save, without warning.** With the release at 9cef760 put
+  back, one word turned Market into a free bowl, and took "Filled Breakfast." off a shelved pot. They
+  stayed that way once the present release returned. With the one at e22d8f4, a seam that had gone
+  was saved again. README.md says this of tabs that still have an older page, but those did no harm:
+  they refused any save that would lose something, and said that they couldn't save.
