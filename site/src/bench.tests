@@ -1,6 +1,7 @@
-import test_tabs { css, role }
+import test_tabs { BrowserTab, css, role }
 import ./examples { example }
-import ./player { open_studio, open_with, play, reading, save_with }
+import ./helpers { all_but_cream, breakfast, made_for }
+import ./player { Pointer, open_sized, open_studio, open_with, play, reading, save_with }
 import ./recipe { Recipe }
 
 with test_tabs
@@ -124,6 +125,56 @@ test "the completions leave Other words and Hint in view, and one click on eithe
     expect (tab.texts(css(".tray button")) != before) == (button == "Other words")
     expect (tab.value("Your word") != start) == (button == "Hint")
   }
+}
+
+fn completions_cover(tab: BrowserTab, selector: Str) -> Bool {
+  completions = tab.bounding_box(css("[role=listbox]"))
+  tab.bounding_boxes(css(selector)).any(box => box.overlaps(completions))
+}
+
+test "the completions leave the warning that would save Breakfast uncovered" {
+  set_time_limit(2m)
+  (width, height, pointer): (Int, Int, Pointer) =
+    each((360, 640, :finger), (375, 553, :finger), (940, 800, :mouse))
+  tab = open_sized(breakfast(all_but_cream), width, height, pointer)
+  tab.type("Your word", "water")
+  expect reading(tab, "#outlook") == "WATER would reach the top and leave out CREAM."
+  expect reading(tab, "#verdict") == "WATER would steady it to 8.7."
+  expect not completions_cover(tab, "#outlook, #verdict")
+}
+
+test "the completions leave a warning of two lines uncovered" {
+  tab = open_sized(made_for(:entry(:market), all_but_cream), 390, 664, :finger)
+  tab.type("Your word", "water")
+  expect reading(tab, "#outlook")
+    == "WATER would reach the top and leave out LEMON, MANGO and GUMBO."
+  expect not completions_cover(tab, "#outlook, #verdict")
+}
+
+test "the completions leave a free pot's forecast uncovered" {
+  tab = open_sized(Recipe { words: ["LIP", "LIFT"] }, 375, 553, :finger)
+  tab.type("Your word", "moon")
+  expect reading(tab, "#verdict") == "MOON would topple it, with a lean of 15.5."
+  expect not completions_cover(tab, "#verdict")
+}
+
+test "a completion can be picked by a click, a tap or the arrows, and isn't played" {
+  set_time_limit(2m)
+  pointer = each(Pointer.mouse, Pointer.finger)
+  tab = open_sized(breakfast(all_but_cream), 1280, 800, pointer)
+  tab.type("Your word", "water")
+  waterfall = role(:option, "WATERFALL")
+  if pointer == :mouse { tab.click(waterfall) } else { tab.tap(waterfall) }
+  expect tab.value("Your word") == "WATERFALL" and tab.is_focused("Your word")
+
+  tab.type("Your word", "water")
+  tab.press("escape")
+  expect tab.count(role(:option)) == 0 and tab.attribute("Your word", "aria-expanded") == "false"
+  tab.type("Your word", "water")
+  for _ in 0..2 { tab.press("down") }
+  expect reading(tab, "[role=option][aria-selected=true]") == "WATERCOLOR"
+  tab.press("enter")
+  expect tab.value("Your word") == "WATERCOLOR" and reading(tab, "#height") == "43 of 48 letters"
 }
 
 test "the pot outlasts a reload, and two tabs work on the same one" {

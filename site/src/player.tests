@@ -62,6 +62,19 @@ pub fn open_on(wheel: Recipe) -> BrowserTab {
   tab
 }
 
+pub type Pointer = mouse | finger
+
+pub fn open_sized(wheel: Recipe, width: Int, height: Int, pointer: Pointer) -> BrowserTab {
+  tab = open_blank_tab()
+  if pointer == :finger { tab.add_touch_screen() }
+  tab.set_reduced_motion(true)
+  tab.set_frame_rate(4)
+  tab.resize(width, height)
+  tab.store(:local, "studio", save_with(wheel))
+  tab.visit("/")
+  tab
+}
+
 // Starts a free form or a commission, by its title.
 pub fn choose_new(tab: BrowserTab, title: Str) {
   tab.click("New pot")
