@@ -158,6 +158,23 @@ test "the completions leave a free pot's forecast uncovered" {
   expect not completions_cover(tab, "#verdict")
 }
 
+test "however the page is sized or scrolled, the completions cover nothing else on it" {
+  set_time_limit(4m)
+  wheel = each(made_for(:entry(:market), all_but_cream), Recipe { words: ["LIP", "LIFT"] })
+  tab = open_sized(wheel, 1280, 800, each(Pointer.mouse, Pointer.finger))
+  tab.type("Your word", "con")
+  for width in [320, 390, 568, 844, 1280] {
+    for height in [200, 390, 553, 664] {
+      tab.resize(width, height)
+      tab.scroll_by(css("html"), 0.0, -2000.0)
+      for _ in 0..5 {
+        expect not completions_cover(tab, "main :is(canvas, p, dl, li, input, button:not([role]))")
+        tab.scroll_by(css("html"), 0.0, 130.0)
+      }
+    }
+  }
+}
+
 test "a completion can be picked by a click, a tap or the arrows, and isn't played" {
   set_time_limit(2m)
   pointer = each(Pointer.mouse, Pointer.finger)
