@@ -29,6 +29,9 @@ that it would leave. Aim the heavy letters at the green arc, opposite the arrow,
 the arrow passes the red circle, the pot collapses. To turn it by hand, drag it, or tab to it and
 use the left and right arrows.
 
+**The completions never hide what the page says about the word in hand.** They're one row, below the
+field, and if the window ends there, they're out of sight until the page is scrolled.
+
 **New pot** offers four free forms, the commissions below, and working by eye, which hides the
 forecast. A finished pot gets a grade and a glaze, and can be saved as a picture. The wheel, the
 shelf and the bests are kept in the browser.

@@ -50,7 +50,20 @@ main.commissioned {
   grid-template-rows: auto auto 1fr;
 }
 
-/* The completions are kept to one row, so that they never have to open over the dial. */
+/* The completions stay in the room that's kept for them, even when that's out of sight. The widget's
+   inline styles would keep them in the window, over the forecast. */
+@supports (anchor-name: --word-form) {
+  .completions {
+    position: absolute !important;
+    inset: calc(anchor(--word-form bottom) + 4px) auto auto anchor(--word-form left) !important;
+    max-width: anchor-size(--word-form width) !important;
+  }
+}
+
+@supports not (anchor-name: --word-form) {
+  .completions:not([data-side="bottom"]) { visibility: hidden }
+}
+
 .completions [role="listbox"] {
   grid-auto-flow: column;
   grid-auto-columns: max-content;

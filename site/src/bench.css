@@ -3,7 +3,7 @@ p { margin: 0 }
 form { display: flex; flex-direction: row; align-items: stretch; gap: 0.5rem; max-width: none }
 
 /* The completions open here. The room is always kept, so that no button moves from under a click. */
-form { margin-bottom: var(--completions-height) }
+form { margin-bottom: var(--completions-height); anchor-name: --word-form }
 
 form button { height: 3rem; margin: 0; padding-inline: 1.1rem }
 
