@@ -2,6 +2,7 @@ import json
 import test_tabs { BrowserTab, css, open_blank_tab, role, wait }
 import ./helpers { breakfast, made_for, two_in_6, two_in_8 }
 import ./recipe { Recipe }
+import ./studio { Studio }
 import ./player {
   almost_a_vase, bests, choose_new, open_on, open_studio, save_with, open_with, play, reading,
 }
@@ -151,6 +152,53 @@ test "a best that there was no room for is saved when its pot is shelved" {
   choose_new(tab, "Jar")
   tab.reload()
   expect bests(tab)[1] == "Best: ★★☆ in 6 words"
+}
+
+fn smash_first_bowl(tab: BrowserTab) {
+  tab.click("Smash Celadon bowl no. 1")
+  tab.click("Smash it")
+}
+
+test "a best whose pot was shelved with no room is kept by the next save, even a smash" {
+  set_time_limit(2m)
+  tab = open_on(breakfast(two_in_6.replace(" GRANDMOTHER", "")))
+  tab.set_storage_full(true)
+  play(tab, "grandmother")
+  choose_new(tab, "Vase")
+  tab.set_storage_full(false)
+  if each(true, false) { play(tab, "lip") } else { smash_first_bowl(tab) }
+  tab.reload()
+  expect bests(tab)[1] == "Best: ★★☆ in 6 words"
+  expect open_entries(tab) == "Breakfast Market Picnic"
+}
+
+fn save_with_shelved(recipe: Recipe) -> Text {
+  var studio = Studio()
+  studio.wheel = recipe
+  studio.start(:free(:vase), false)
+  json.encode(studio)
+}
+
+test "a lost best comes back from its pot on the shelf, and outlasts smashing that" {
+  set_time_limit(2m)
+  masterly = `{"grade": "masterly", "word_count": 8, "shelved_before": 0}`
+  (bowl, book, best): (Recipe, Text?, Text) = each(
+    (breakfast(two_in_6), none, "Best: ★★☆ in 6 words"),
+    (
+      breakfast(two_in_6),
+      "\{\"bests\": [[\{\"entry\": \"breakfast\"}, {masterly}]]}",
+      "Best: ★★★ in 8 words",
+    ),
+    (Recipe { ..breakfast(two_in_6), commission: none }, none, "Not filled yet"),
+  )
+  tab = open_studio()
+  tab.store(:local, "studio", save_with_shelved(bowl), is_heard: false)
+  tab.store(:local, "book", book, is_heard: false)
+  tab.reload()
+  expect bests(tab)[1] == best
+  smash_first_bowl(tab)
+  tab.reload()
+  expect bests(tab)[1] == best and tab.count(css(".shelf li")) == 0
 }
 
 test "a book that can't be read is left alone, and the player is told" {
