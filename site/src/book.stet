@@ -48,6 +48,13 @@ pub fn Book.best(self, commission: Commission) -> Filling? { @bests.get(commissi
 
 pub fn Book.dates_filled(self) -> Int { @bests.count((commission, _) => commission is :daily(_)) }
 
+// Whether the book has a best that's at least as good as this pot, if the pot filled anything.
+pub fn Book.covers(self, recipe: Recipe) -> Bool {
+  commission = recipe.commission else return true
+  not recipe.is_filled()
+    or (@best(commission) is some(best) and not filling_of(recipe, 0).beats(best))
+}
+
 // Does nothing unless the pot fills its commission, and better than any before it.
 pub fn Book.record(edit self, recipe: Recipe, shelved_before: Int) {
   spec filling = filling_of(recipe, shelved_before)

@@ -26,6 +26,9 @@ pub live shelf = @saved.value.shelf
 pub live pot = @recipe.pot()
 pub live is_new_best = @book.has_as_best(@recipe, @saved.value.shelved_count)
 
+// However a pot came to be on the wheel or the shelf, the book's best is at least as good.
+tested claim @book.covers(@recipe) and every piece in @shelf { @book.covers(piece.recipe) }
+
 // A phone's keyboard would cover the dial, so there the field never takes the focus by itself.
 pub var has_touch_screen = Window.matches_media("(pointer: coarse)")
 

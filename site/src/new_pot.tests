@@ -1,5 +1,6 @@
 import json
 import test_tabs { BrowserTab, css, open_blank_tab, role, wait }
+import ./book { Book }
 import ./helpers { breakfast, made_for, two_in_6, two_in_8 }
 import ./recipe { Recipe }
 import ./studio { Studio }
@@ -170,6 +171,68 @@ test "a best whose pot was shelved with no room is kept by the next save, even a
   tab.reload()
   expect bests(tab)[1] == "Best: ★★☆ in 6 words"
   expect open_entries(tab) == "Breakfast Market Picnic"
+}
+
+fn act(tab: BrowserTab, steps: Str) {
+  for step in steps.words() {
+    match step {
+      "shelve" => choose_new(tab, "Vase")
+      "smash" => smash_first_bowl(tab)
+      "scrap" => {
+        choose_new(tab, "Jar")
+        tab.click("Scrap it")
+      }
+      "glaze" => tab.click("Cobalt")
+      "hint" => tab.click("Hint")
+      "mend" => tab.click("Mend it")
+      "take_back" => tab.click("Take back")
+      "mute" => tab.click("Sound")
+      else => play(tab, step)
+    }
+  }
+}
+
+// The stars and the words of each best that's in the storage, whatever the page shows.
+fn stored_bests(tab: BrowserTab) -> List<(Int, Int)?> {
+  book = json.decode<Book>(tab.stored(:local, "book") else "\{}")
+  [Entry.breakfast, Entry.market].map(
+    entry => book.best(:entry(entry)).map(best => (best.grade.stars, best.word_count))
+  )
+}
+
+test "wherever its pot has gone, a best is in the first save of any kind that there's room for" {
+  set_time_limit(2m)
+  (without_room, with_room) = each(
+    ("", "glaze"),
+    ("", "shelve"),
+    ("", "mute"),
+    ("shelve", "hint"),
+    ("shelve", "shelve"),
+    ("shelve LIP", "take_back"),
+    ("shelve smash", "LIP"),
+    ("shelve smash MAMMOTH", "mend"),
+    ("shelve smash ENCYCLOPEDIA", "scrap"),
+  )
+  tab = open_on(breakfast(two_in_6.replace(" GRANDMOTHER", "")))
+  tab.set_storage_full(true)
+  act(tab, "GRANDMOTHER {without_room}")
+  expect stored_bests(tab) == [none, none]
+  tab.set_storage_full(false)
+  act(tab, with_room)
+  expect stored_bests(tab) == [(2, 6), none]
+}
+
+test "a best that's waiting for room outlasts another tab's save of the book, which is kept too" {
+  set_time_limit(2m)
+  tab = open_on(breakfast(two_in_6.replace(" GRANDMOTHER", "")))
+  tab.set_storage_full(true)
+  act(tab, "GRANDMOTHER shelve smash")
+  tab.set_storage_full(false)
+  market = `[{"entry": "market"}, {"grade": "wobbly", "word_count": 9, "shelved_before": 0}]`
+  tab.store(:local, "book", "\{\"bests\": [{market}]}", is_heard: each(true, false))
+  expect bests(tab)[1] == "Best: ★★☆ in 6 words"
+  play(tab, "lip")
+  expect stored_bests(tab) == [(2, 6), (1, 9)]
 }
 
 fn save_with_shelved(recipe: Recipe) -> Text {
