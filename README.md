@@ -100,6 +100,8 @@ commissions are open, as are all the filled ones.
 - **The book keeps each commission's best:** most stars, then fewest words. It counts as soon as the
   pot finishes, and outlasts smashing it. A tie isn't a new best. Each date has its own, and the book
   shows today's, and how many dates have been filled.
+- **A best that there's no room for is kept by the next save** of any kind, even if its pot has been
+  smashed. If the book lacks the best of a pot on the wheel or the shelf, it gets it from that pot.
 - The ending, the shelf and the saved picture name the commission, and say whether it was filled.
 - By eye, any word that would reach the top with ordered words missing gets the warning, even one
   that would topple the pot. Otherwise the lack of a warning would give that away.
@@ -116,7 +118,8 @@ Three things must always hold:
 - A commission is only filled by a pot started for it, finished with all its words, within three
   hints and one mend.
 - Every commission offered, on any date, can be filled without a hint or a mend.
-- A best is never lost or made worse.
+- A best is never lost or made worse. If a pot that filled a commission has been saved, the book's
+  best is at least as good.
 
 ## The rules, and what's proved
 
@@ -159,7 +162,8 @@ hint. These are proved:
   more stars than the best, or as many in fewer words. No other pot does, and no other best changes.
   Working out a pot's stars and its count of words is only tested.
 - **Recording a pot never loses a best, makes one worse, or locks a commission that was open.**
-  Keeping the bests after a reload isn't proved, and full storage can lose one (see Limits).
+- **Every shelved pot that did better than the book is found,** and once those are recorded, the
+  book's bests are at least as good. That the page records them, and saves the book, is only tested.
 - **The forecast of a missing word is the lean that it would leave,** after the word in hand if that's
   another word and leaves the pot growing, and otherwise now.
 - **A word that would finish the pot too soon gets a warning,** which names exactly the words that
@@ -178,6 +182,7 @@ hint. These are proved:
 - The compiler checks that a smash or a scrap can only come from the code that asks its question,
   and that no button makes an empty shelf or book, which could replace the saved one. That each
   question waits for a yes, and acts on the pot that it asked about, is only tested.
+- It also checks that the pots can only be saved by the one function that saves the bests with them.
 - A save may have been edited by hand, so the shelf's numbers are checked each time that one is read.
   If they don't rise, or pass the count of shelved pots, the page says that it can't read the save,
   and starts afresh, or keeps what it had if it was already open. The next save puts the old text
@@ -198,6 +203,8 @@ hint. These are proved:
 - Working out which words an old save's hints were for, since it has only their heights.
 - That Take back puts its word in hand, and only catches up in a tab that has missed a save.
 - Saving and loading, with an old save, damaged ones, two tabs, and a tab that has missed a save.
+- That a best outlasts full storage, whichever kind of save comes next. After every event in every
+  page test, the book is checked against each pot on the wheel and the shelf.
 - The page, whose tests read back its figures and sample pixels of its canvases. They see that the
   lettering, the numbers on the dial and the wheel, and the saved picture differ where they should,
   but can't read them. That the letters of the word in hand never overlap or leave the picture is
@@ -232,8 +239,8 @@ hint. These are proved:
 ## Limits
 
 - A browser that's killed can lose its latest saves, up to about a minute of them.
-- If the browser's storage is full both when a commission is filled and when its pot is shelved, a
-  reload can lose that best, even once there's room again. That's a bug, and REVIEWS.md has it.
+- A best that's waiting for room is only in its tab. If that closes first, the best is lost, unless
+  the saved wheel or shelf has its pot.
 - A save with bad shelf numbers, which only editing by hand makes, isn't repaired. None of it is
   read, and if its count is the largest Int, a finished pot can't be shelved.
 - A tab that still has the page from before commissions turns the wheel's and the shelf's pots into
@@ -242,7 +249,7 @@ hint. These are proved:
   saves. But it brings back seams that had gone, and forgets the words under each hint, so one at the
   same height is free again.
 - If the bests can't be read, the page says so, and the next filling puts them aside, under
-  "book.unread".
+  "book.unread". Until then, the book shows the bests of the wheel and the shelf, but doesn't save them.
 - On a touch screen of 390 by 664, a commission's words push Hint and the tray just out of view.
 - A very large shelf is slow to open, since all its pots are drawn. Without a GPU, 100 vases take
   about 3 seconds.

@@ -30,6 +30,9 @@ claim never uses Studio.new except [game.saved]
 // Nor an empty book, which would lose the bests.
 claim never uses Book.new except [game.saved_book]
 
+// No pot is saved without the bests.
+claim never uses Storage.set except [game.change_studio, game.save_bests, sound.toggle]
+
 view Page() {
   var is_choosing = false
   var is_reading_help = false
@@ -47,7 +50,11 @@ view Page() {
         class="ghost icon"
         aria-label="Sound"
         aria-pressed={sound.is_on}
-        on.click={sound.toggle()}
+        on.click={
+          sound.toggle()
+          // This saves too, so there may be room now for a best that's waiting.
+          game.keep_bests()
+        }
       >
         <Icon name={if sound.is_on { icons.volume_2 } else { icons.volume_x }}/>
       </button>

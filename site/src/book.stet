@@ -3,6 +3,7 @@ import json { Json }
 import ./commissions { Commission, Entry }
 import ./grade { Grade, grade_of }
 import ./recipe { Recipe }
+import ./studio { Piece }
 
 const open_unfilled_count = 2
 
@@ -12,6 +13,9 @@ pub data Filling {
   // This tells the pot from a later one that ties, since every finished pot is shelved.
   shelved_before: Int,
 }
+
+// A pot that may hold a best, and how many were shelved before it.
+pub data Candidate { recipe: Recipe, shelved_before: Int }
 
 pub fn filling_of(recipe: Recipe, shelved_before: Int) -> Filling {
   pot = recipe.pot()
@@ -50,6 +54,14 @@ pub fn Book.dates_filled(self) -> Int { @bests.count((commission, _) => commissi
 
 // Whether the book has a best that's at least as good as this pot, if the pot filled anything.
 pub fn Book.covers(self, recipe: Recipe) -> Bool {
+  spec made = filling_of(recipe, 0)
+  claim result
+    == (not recipe.is_filled()
+      or (recipe.commission is some(ordered)
+        and @best(ordered) is some(kept)
+        and kept.grade.stars >= made.grade.stars
+        and (kept.grade.stars > made.grade.stars or kept.word_count <= made.word_count)))
+
   commission = recipe.commission else return true
   not recipe.is_filled()
     or (@best(commission) is some(best) and not filling_of(recipe, 0).beats(best))
@@ -75,6 +87,31 @@ pub fn Book.record(edit self, recipe: Recipe, shelved_before: Int) {
   made = filling_of(recipe, shelved_before)
   if @best(commission) is some(best) and not made.beats(best) { return }
   @bests[commission] = made
+}
+
+pub fn Book.record_all(edit self, candidates: [Candidate]) {
+  claim every candidate in candidates { @covers(candidate.recipe) }
+  claim if candidates.all(candidate => (old self).covers(candidate.recipe)) {
+    every commission: Commission { @best(commission) == (old self).best(commission) }
+  }
+
+  for candidate in candidates { @record(candidate.recipe, candidate.shelved_before) }
+}
+
+// The shelved pots that did better than the book says. Only a save that was edited by hand numbers
+// one below 1.
+pub fn Book.uncovered(self, shelf: [Piece]) -> List<Candidate> {
+  claim every piece in shelf {
+    @covers(piece.recipe) or any candidate in result { candidate.recipe == piece.recipe }
+  }
+
+  claim every candidate in result {
+    any piece in shelf { candidate.recipe == piece.recipe }
+  }
+
+  shelf
+    .filter(piece => not @covers(piece.recipe))
+    .map(piece => Candidate { recipe: piece.recipe, shelved_before: max(piece.number, 1) - 1 })
 }
 
 pub fn Book.has_as_best(self, recipe: Recipe, shelved_before: Int) -> Bool {

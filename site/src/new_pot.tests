@@ -272,6 +272,32 @@ test "a book that can't be read is left alone, and the player is told" {
   expect tab.stored(:local, "book") == "\{"
 }
 
+test "a shelved pot's best shows beside a book that can't be read, and waits for a filling" {
+  set_time_limit(2m)
+  tab = open_studio()
+  bowl = made_for(:entry(:market), "COLLAR GUMBO PORCELAIN FIREPLACE KALEIDOSCOPE MANGO LEMON")
+  tab.store(:local, "studio", save_with_shelved(bowl), is_heard: false)
+  tab.store(:local, "book", "\{", is_heard: false)
+  tab.reload()
+  act(tab, "LIP smash")
+  expect bests(tab)[2] == "Best: ★★☆ in 7 words" and tab.stored(:local, "book") == "\{"
+
+  choose_new(tab, "Breakfast")
+  tab.set_storage_full(each(false, true))
+  act(tab, "{two_in_6} shelve")
+  tab.set_storage_full(false)
+  play(tab, "lip")
+  expect stored_bests(tab) == [(2, 6), (2, 7)] and tab.stored(:local, "book.unread") == "\{"
+}
+
+test "a pot that only ties with a best that came back from the shelf isn't a new best" {
+  var studio = json.decode<Studio>(save_with_shelved(breakfast(two_in_6)))
+  studio.wheel = breakfast(two_in_6)
+  tab = open_studio()
+  tab.store(:local, "studio", json.encode(studio))
+  expect reading(tab, "#delivery") == "Filled Breakfast."
+}
+
 test "on a phone, the book leaves Start, its warning and the switch in view" {
   tab = open_with("vase", "CLAY")
   tab.resize(each(320, 390), 568)
