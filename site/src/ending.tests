@@ -1,8 +1,10 @@
 import test_tabs { BrowserTab, css, role, wait }
 import ./helpers { all_but_cream, breakfast, three_in_8, two_in_6, two_in_8 }
 import ./player {
-  almost_a_vase, bests, choose_new, open_on, open_studio, open_with, play, reading, scene_colors,
+  Pointer, almost_a_vase, bests, choose_new, open_on, open_sized, open_studio, open_with, play,
+  press_at, reading, scene_colors,
 }
+import ./recipe { Recipe }
 
 with test_tabs
 
@@ -30,6 +32,33 @@ test "the word that toppled a free pot can be taken back, which isn't a mend" {
   play(tab, "glaze")
   expect reading(tab, "#outcome") == "27 words, average lean 8.7, no hints"
   expect not tab.is_visible("Take back")
+}
+
+test "after a collapse, the keyboard stays on Take back, and a second Enter takes a second word" {
+  tab = open_studio()
+  play(tab, "lip lift mummy")
+  for _ in 0..3 {
+    if not tab.is_focused("Take back") { tab.press("tab") }
+  }
+
+  for _ in 0..2 { tab.press("enter") }
+  expect reading(tab, "#height") == "3 of 120 letters" and reading(tab, "#lean b") == "6.3"
+  expect tab.value("Your word") == "LIFT" and tab.is_focused("Take back")
+}
+
+test "after a collapse, a second click or tap on the same spot takes a second word" {
+  set_time_limit(2m)
+  (width, height, pointer): (Int, Int, Pointer) = each((1280, 800, :mouse), (390, 664, :finger))
+  tab = open_sized(Recipe {}, width, height, pointer)
+  play(tab, "lip lift fire tall mummy")
+  expect reading(tab, "#lean b") == "19.8"
+  box = tab.bounding_box("Take back")
+  for _ in 0..2 {
+    press_at(tab, pointer, box.x + box.width / 2.0, box.y + box.height / 2.0)
+  }
+
+  expect reading(tab, "#height") == "11 of 120 letters" and reading(tab, "#lean b") == "4.2"
+  expect tab.value("Your word") == "TALL"
 }
 
 test "the ending counts a hint and a mend whose words were taken back" {

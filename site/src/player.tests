@@ -75,6 +75,19 @@ pub fn open_sized(wheel: Recipe, width: Int, height: Int, pointer: Pointer) -> B
   tab
 }
 
+// Clicks or taps whatever is at this point of the window.
+pub fn press_at(tab: BrowserTab, pointer: Pointer, x: F64, y: F64) {
+  page = tab.bounding_box(css(".page"))
+  if pointer == :mouse {
+    tab.point_at(css(".page"), x - page.x, y - page.y)
+    tab.pointer_down()
+    tab.pointer_up()
+  } else {
+    tab.finger_down(css(".page"), x - page.x, y - page.y)
+    tab.finger_up()
+  }
+}
+
 // Starts a free form or a commission, by its title.
 pub fn choose_new(tab: BrowserTab, title: Str) {
   tab.click("New pot")
