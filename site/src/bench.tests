@@ -1,7 +1,9 @@
 import test_tabs { BrowserTab, css, role }
 import ./examples { example }
-import ./helpers { all_but_cream, breakfast, made_for }
-import ./player { Pointer, open_sized, open_studio, open_with, play, reading, save_with }
+import ./helpers { all_but_cream, breakfast, made_for, wordiest_pot }
+import ./player {
+  Pointer, open_on, open_sized, open_studio, open_with, play, press_at, reading, save_with,
+}
 import ./recipe { Recipe }
 
 with test_tabs
@@ -270,6 +272,52 @@ test "each press takes one more word, down to the bare wheel, and is saved" {
   expect tab.is_disabled("Take back")
   tab.reload()
   expect reading(tab, "#height") == "0 of 120 letters" and tab.is_disabled("Take back")
+}
+
+test "on any pot, each key on Take back takes one word, and none is played once it's bare" {
+  set_time_limit(2m)
+  wheel = each(
+    Recipe { words: ["MAMMOTH"] },
+    Recipe { words: ["LIP", "LIFT", "MUMMY"] },
+    Recipe { words: ["LIP", "LIFT"] },
+    breakfast("HONEY CREAM"),
+  )
+  key = each("enter", "space")
+  tab = open_on(wheel)
+  tab.focus("Take back")
+  for presses in 1..=wheel.words.size + 2 {
+    tab.press(key)
+    kept = max(wheel.words.size - presses, 0)
+    expect reading(tab, "#height b") == "{wheel.words[..kept].join("").size}"
+    expect tab.value("Your word") == wheel.words[kept]
+    if kept > 0 { expect tab.is_focused("Take back") }
+  }
+}
+
+test "on any pot and any screen, Take back stays where it is, whatever the page says above it" {
+  set_time_limit(4m)
+  wheel = each(
+    Recipe { words: ["LIP", "LIFT", "FIRE", "TALL", "MUMMY"] },
+    Recipe { words: ["LIP", "CONSTRUCTION", "LIFT", "MAMMOTH"] },
+    wordiest_pot(),
+  )
+  pointer = each(Pointer.mouse, Pointer.finger)
+  tab = open_sized(wheel, 1280, 800, pointer)
+  for (width, height) in [(320, 664), (360, 664), (390, 664), (560, 900), (940, 900), (1280, 800)] {
+    tab.resize(width, height)
+    tab.store(:local, "studio", save_with(wheel))
+    if wheel.commission is not none {
+      tab.type("Your word", "headquarters")
+      expect reading(tab, "#outlook").ends_with("leave out WIZARD, MAGIC, THUNDER and STORM.")
+    }
+
+    box = tab.bounding_box("Take back")
+    for presses in 1..=3 {
+      press_at(tab, pointer, box.x + box.width / 2.0, box.y + box.height / 2.0)
+      expect tab.value("Your word") == wheel.words[wheel.words.size - presses]
+      expect tab.bounding_box("Take back") == box
+    }
+  }
 }
 
 test "a word from an old save can be taken back, to a lean that's exactly on the limit" {

@@ -3,6 +3,7 @@ import math { tau }
 import time { Date }
 import ./commissions { Commission }
 import ./daily { cycle_days }
+import ./examples { example }
 import ./forms { Form }
 import ./pot { Pot }
 import ./recipe { Recipe }
@@ -26,6 +27,15 @@ pub const three_in_8 = "HONEY CREAM FILL UTILITY ICY JELLYFISH CATERPILLAR REFRI
 
 // These come to 43 letters. CREAM then fills Breakfast, and WHEEL finishes the bowl without it.
 pub const all_but_cream = "HONEY TABLE STILL LIGHT SPOON FIRE SILT BUTTER SOFT"
+
+// With HEADQUARTERS in hand, this has the longest warning and the longest verdict that there are.
+pub fn wordiest_pot() -> Recipe {
+  words = example(:bottle).words
+  Recipe {
+    ..made_for(:entry(:sorcerer), words[..words.size - 1].join(" ")),
+    is_by_eye: true,
+  }
+}
 
 // The size of the lean by plain trigonometry, with its own copy of the weights from A to Z.
 pub fn plain_lean(letters: [u8]) -> F64 {
