@@ -41,8 +41,9 @@ there. Each press takes one more, down to the bare wheel, and is saved at once. 
 before that word, and a seam of gold at the word's end goes with it. It's free: it isn't counted or
 limited, and the grade and the count of words come from the words that stay. Hints and mends that
 were used stay used, and the ending still counts them. A collapsed commission has to be mended first.
-Two things must always hold:
+Three things must always hold:
 
+- Each press of Take back removes one word, and never plays one.
 - Take back removes the last word and no other, and the lean then comes from all the clay that's left.
 - A finished pot never loses a word.
 
@@ -201,7 +202,8 @@ hint. These are proved:
 - That the tray has twelve words, of which three leave the pot within half its limit, if that many
   can, and that otherwise the three are made up by chance with words that stand.
 - Working out which words an old save's hints were for, since it has only their heights.
-- That Take back puts its word in hand, and only catches up in a tab that has missed a save.
+- That Take back puts its word in hand, and only catches up in a tab that has missed a save. That it
+  keeps its spot and the keyboard's focus, so that each press takes one word.
 - Saving and loading, with an old save, damaged ones, two tabs, and a tab that has missed a save.
 - That a best outlasts full storage, whichever kind of save comes next. After every event in every
   page test, the book is checked against each pot on the wheel and the shelf.
@@ -219,7 +221,10 @@ hint. These are proved:
 - A tie for the hint goes to the word that's first in the alphabet. On a free pot, hints are
   counted but not limited.
 - Take back is beside the word field. After a click of the mouse, Enter plays the word again, while
-  from the keyboard the focus stays on the button. A seam at the very foot ends no word, so it stays.
+  from the keyboard the focus stays on the button, or on a bare wheel goes to the line above it. A
+  seam at the very foot ends no word, so it stays.
+- Take back keeps its spot from one press to the next, after a collapse too. So a free pot's collapse
+  is laid out around it, with no frame, and the lines above it keep room for their longest wording.
 - A collapsed pot can be mended. That takes its last word off, and leaves a seam of gold.
 - Tabs share one pot. If a tab has missed another's save, Take back, a hint, a mend, a glaze or a
   new pot only brings it up to date, and says so. On a free pot a word is played all the same, since

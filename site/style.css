@@ -11,6 +11,9 @@
   --line: #45342a;
   --raised: #2a1f19;
   --completions-height: 2.5rem;
+
+  /* This is room for the longest verdict, so that Take back doesn't move when it changes. */
+  --verdict-height: 1.3rem;
 }
 
 /* Stet's look makes options taller for a finger. */
@@ -48,6 +51,7 @@ main.commissioned {
   --dial: clamp(14rem, 100dvh - 35rem - var(--completions-height), 22rem);
   grid-template-areas: "room dial readings" "room order order" "room bench bench";
   grid-template-rows: auto auto 1fr;
+  row-gap: 0.25rem;
 }
 
 /* The completions stay in the room that's kept for them, even when that's out of sight. The widget's
@@ -93,7 +97,7 @@ main.commissioned {
   main.commissioned {
     grid-template-areas: "room dial" "readings readings" "order order" "bench bench";
     grid-template-rows: none;
-    row-gap: 0.35rem;
+    row-gap: 0.25rem;
   }
 
   /* A finished pot gets the whole width. */
@@ -104,6 +108,7 @@ main.commissioned {
 
 /* On a phone, the goal and Commissions share a line, under the title and the other buttons. */
 @media (max-width: 36rem) {
+  :root { --verdict-height: 2.4rem }
   .page > header { flex-wrap: wrap }
   .page > header hgroup { display: contents }
   h1 { flex: 1; margin: 0 }

@@ -1,14 +1,11 @@
 .bench { grid-area: bench; display: grid; align-content: start; gap: 0.6rem }
-p { margin: 0 }
+p { align-content: end; min-height: var(--verdict-height); margin: 0; line-height: 1.2; outline: none }
 form { display: flex; flex-direction: row; align-items: stretch; gap: 0.5rem; max-width: none }
 
 /* The completions open here. The room is always kept, so that no button moves from under a click. */
 form { margin-bottom: var(--completions-height); anchor-name: --word-form }
 
 form button { height: 3rem; margin: 0; padding-inline: 1.1rem }
-
-/* The icon goes over the words, so that a phone's field still has room for a long word. */
-form .take-back { flex-direction: column; gap: 0.1rem; padding: 0 0.4rem; font-size: 0.75rem; line-height: 1.2 }
 
 form :global(input) {
   flex: 1;

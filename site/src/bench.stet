@@ -1,9 +1,9 @@
 // Where the player chooses the next word.
-import icons { Icon }
 import widgets/combobox
 import ./game
 import ./phrases
-import ./tray { Tray, WeightKey, offer_to_play }
+import ./take_back { TakeBack }
+import ./tray { Tray, WeightKey }
 import ./words
 
 const most_completions = 6
@@ -16,7 +16,12 @@ pub view Bench() {
   live would_topple = game.forecast is some(lean) and lean.passes(game.pot.form.limit)
 
   <section class="bench" aria-label="The next word">
-    <p id="verdict" role="status" class.danger={@would_topple or game.complaint is not none}>
+    <p
+      id="verdict"
+      role="status"
+      tabindex="-1"
+      class.danger={@would_topple or game.complaint is not none}
+    >
       if game.complaint is some(complaint) {
         {complaint}
       } else if game.forecast is some(lean) {
@@ -30,17 +35,7 @@ pub view Bench() {
       }
     </p>
     <form on.submit={game.play()}>
-      <button
-        type="button"
-        class="take-back"
-        disabled={not game.recipe.allows_take_back()}
-        on.click={
-          game.take_back()
-          offer_to_play(event)
-        }
-      >
-        <Icon name={icons.undo_2}/>"Take back"
-      </button>
+      <TakeBack/>
       <combobox.Combobox
         id="word"
         aria-label="Your word"

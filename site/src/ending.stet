@@ -6,13 +6,15 @@ import ./grade { grade_of }
 import ./phrases
 import ./postcard { SavePicture }
 import ./surface { glazed }
+import ./take_back { TakeBack }
 
 pub view Collapse() {
   last_word = game.pot.coils.last()?.word else return
   lean = phrases.lean_figure(game.pot.clay.lean, game.pot.form.limit)
 
-  <section class="ending">
+  <section class="ending" class.with-take-back={game.recipe.allows_take_back()}>
     <h2 tabindex="-1" autofocus>"The {game.pot.form.name} has collapsed"</h2>
+    if game.recipe.allows_take_back() { <TakeBack/> }
     <p id="outcome">
       "{last_word} took the lean to {lean}, past the limit of {game.pot.form.limit}."
     </p>
@@ -28,9 +30,6 @@ pub view Collapse() {
         <button class="primary" on.click={game.mend()}>
           <Icon name={icons.bandage}/>"Mend it"
         </button>
-      }
-      if game.recipe.allows_take_back() {
-        <button on.click={game.take_back()}><Icon name={icons.undo_2}/>"Take back"</button>
       }
       <button on.click={game.start_again()}>"Start again"</button>
     </div>

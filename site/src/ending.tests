@@ -61,6 +61,15 @@ test "after a collapse, a second click or tap on the same spot takes a second wo
   expect tab.value("Your word") == "TALL"
 }
 
+test "a double click counts twice after a collapse, and Stet's guard against those then returns" {
+  tab = open_with("vase", "LIP LIFT FIRE TALL MUMMY")
+  tab.double_click("Take back")
+  expect reading(tab, "#height") == "11 of 120 letters"
+
+  wait(2s)
+  expect tab.attribute("Take back", "data-allow-double-press") is none
+}
+
 test "the ending counts a hint and a mend whose words were taken back" {
   set_time_limit(2m)
   tab = open_with("vase", almost_a_vase)

@@ -31,10 +31,7 @@ pub const all_but_cream = "HONEY TABLE STILL LIGHT SPOON FIRE SILT BUTTER SOFT"
 // With HEADQUARTERS in hand, this has the longest warning and the longest verdict that there are.
 pub fn wordiest_pot() -> Recipe {
   words = example(:bottle).words
-  Recipe {
-    ..made_for(:entry(:sorcerer), words[..words.size - 1].join(" ")),
-    is_by_eye: true,
-  }
+  Recipe { ..made_for(:entry(:sorcerer), words[..words.size - 1].join(" ")), is_by_eye: true }
 }
 
 // The size of the lean by plain trigonometry, with its own copy of the weights from A to Z.

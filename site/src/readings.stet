@@ -25,6 +25,11 @@ pub view Readings() {
       </div>
     </dl>
     <progress aria-label="Height" max={form.letters_needed()} value={placed}></progress>
-    if game.pot.stage() == :growing { <p id="advice">{phrases.advice(game.pot)}</p> }
+    if game.pot.stage() == :growing {
+      <p id="advice">{phrases.advice(game.pot)}</p>
+    } else if game.recipe.allows_take_back() {
+      // The advice's room is kept, so that Take back doesn't move when it returns.
+      <p></p>
+    }
   </div>
 }

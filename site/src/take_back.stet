@@ -1,0 +1,37 @@
+// The bench and a collapse each have this button, in the same spot, so that it can be pressed
+// again.
+import icons { Icon }
+import ./game
+import ./tray { offer_to_play }
+
+// Stet drops the rest of a double click if its first half has put another control in its place. That
+// suits Keep it or Mend it, so it's only waived while this runs, just after a press of Take back.
+action await_next_press() {
+  restart if running
+
+  await sleep(1s)
+}
+
+pub view TakeBack() {
+  <button
+    id="take-back"
+    type="button"
+    class="take-back"
+    disabled={not game.recipe.allows_take_back()}
+    data-allow-double-press={if await_next_press.running { "" } else { none }}
+    on.click={
+      await_next_press()
+      game.take_back()
+      offer_to_play(event)
+      if event.click_count == 0 { keep_focus() }
+    }
+  >
+    <Icon name={icons.undo_2}/>"Take back"
+  </button>
+}
+
+// After a collapse the field would take the focus, and the next Enter would play the word again.
+// On a bare wheel the button is disabled, so the line above it stands in.
+fn keep_focus() {
+  Window.focus(if game.recipe.allows_take_back() { "take-back" } else { "verdict" })
+}
