@@ -1,5 +1,6 @@
-import test_tabs { css }
-import ./player { almost_a_vase, open_studio, open_with, play }
+import test_tabs { BrowserTab, css }
+import ./helpers { all_but_cream, made_for }
+import ./player { Pointer, almost_a_vase, open_sized, open_studio, open_with, play, reading }
 
 with test_tabs
 
@@ -45,6 +46,31 @@ test "a newcomer sees the goal without scrolling, on a phone too" {
   expect goal.y >= 0.0 and goal.y + goal.height <= tab.bounding_box(css("main")).y
   field = tab.bounding_box("Your word")
   expect field.y + field.height <= F64(height)
+}
+
+// Scrolls once, to the dial, and expects to see all that a word is chosen by, with no overlap.
+fn expect_all_in_view(tab: BrowserTab, width: Int, height: Int) {
+  tab.scroll_by(css("html"), 0.0, tab.bounding_box(css("main")).y.floor())
+  expect not tab.overflows_horizontally(css("html"))
+  expect tab.bounding_box(css("#dial")).width >= 160.0
+  parts = "#dial, #lean, #height, .order li, #outlook, #verdict, #word, form > button"
+  boxes = tab.bounding_boxes(css(parts))
+  for index, box in boxes {
+    expect box.x >= 0.0 and box.x + box.width <= F64(width)
+    expect box.y >= 0.0 and box.y + box.height <= F64(height)
+    expect not boxes[..index].any(other => other.overlaps(box))
+  }
+}
+
+test "in a short window, the dial, the order, its warning and the field are seen together" {
+  set_time_limit(2m)
+  (width, height, pointer): (Int, Int, Pointer) = each((844, 390, :finger), (960, 540, :mouse))
+  tab = open_sized(made_for(:entry(:market), all_but_cream), width, height, pointer)
+  tab.type("Your word", "water")
+  expect reading(tab, ".order b") == "LEMON | MANGO | GUMBO" and reading(tab, "#lean b") == "9.3"
+  expect reading(tab, "#outlook").starts_with("WATER would reach the top")
+  expect reading(tab, "#verdict") == "WATER would steady it to 8.7."
+  expect_all_in_view(tab, width, height)
 }
 
 test "random use never breaks the page" {
