@@ -1,5 +1,6 @@
 import test_tabs { BrowserTab, css }
-import ./helpers { all_but_cream, made_for }
+import ./helpers { all_but_cream, made_for, wordiest_pot }
+import ./recipe { Recipe }
 import ./player { Pointer, almost_a_vase, open_sized, open_studio, open_with, play, reading }
 
 with test_tabs
@@ -71,6 +72,24 @@ test "in a short window, the dial, the order, its warning and the field are seen
   expect reading(tab, "#outlook").starts_with("WATER would reach the top")
   expect reading(tab, "#verdict") == "WATER would steady it to 8.7."
   expect_all_in_view(tab, width, height)
+}
+
+// These are on each side of every size at which the layout changes.
+const widths = [320, 390, 567, 568, 667, 735, 736, 844, 960, 961, 1280]
+const heights = [320, 390, 448, 449, 568, 576, 577, 700]
+
+test "the dial and the field are seen together in any window of at least 320 by 568, or 568 by 320" {
+  set_time_limit(4m)
+  wheel = each(wordiest_pot(), Recipe { words: ["LIP", "LIFT"] })
+  tab = open_sized(wheel, 1280, 800, each(Pointer.finger, Pointer.mouse))
+  tab.type("Your word", "headquarters")
+  for width in widths {
+    for height in heights {
+      if max(width, height) < 568 { continue }
+      tab.resize(width, height)
+      expect_all_in_view(tab, width, height)
+    }
+  }
 }
 
 test "random use never breaks the page" {
