@@ -57,6 +57,11 @@ half the limit. Where fewer than three unused words do, it has all of those, and
 with words that leave the pot standing, as far as there are any. They're drawn by chance, so they
 aren't a free hint.
 
+**The smallest window that the page is laid out for is 320 by 568, or 568 by 320 sideways.** In any
+window that large, the whole dial, the lean, the forecast, the word field and Take back can be seen
+together, with a commission's words and its warning. That may take one scroll, and the tray may be
+below. In a short window the dial is beside the field.
+
 A pot with more letters than its form needs gives its height as just "121 letters".
 
 | Form | Letters to finish | Limit |
@@ -211,6 +216,8 @@ hint. These are proved:
   lettering, the numbers on the dial and the wheel, and the saved picture differ where they should,
   but can't read them. That the letters of the word in hand never overlap or leave the picture is
   tested on their places, all the way up an example of each form.
+- The layout: what's seen together, and that the completions cover nothing, in windows of many sizes.
+  That's with one machine's fonts, and wider ones could wrap a line and move Take back.
 - The notes that a word plays, and that muting stops them. Those tests listen to a fake speaker, so
   no test hears the browser's own.
 

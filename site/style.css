@@ -79,7 +79,7 @@ main.commissioned {
 .completions [role="option"] { font: 600 0.95rem var(--serif); letter-spacing: 0.05em }
 
 /* On a narrow screen, the pot and the dial share the top, so both show while a word is chosen. */
-@media (max-width: 60rem) {
+@media (max-width: 60rem), (max-height: 28rem) {
   .page { max-width: 44rem; padding: 0.6rem 0.75rem 2rem }
   .page > header { gap: 0.1rem; margin-bottom: 0.6rem }
   h1 { font-size: clamp(1rem, 4.4vw, 1.6rem) }
@@ -100,6 +100,9 @@ main.commissioned {
     row-gap: 0.25rem;
   }
 
+  /* The dial leaves room for all that's between it and the bottom of the field. */
+  main > #dial { max-width: max(10rem, 100dvh - 20rem); justify-self: center }
+
   /* A finished pot gets the whole width. */
   main.finished { grid-template: "room" 24rem "bench" auto / minmax(0, 1fr) }
   main.finished.commissioned { grid-template-areas: "room" "order" "bench" }
@@ -115,4 +118,42 @@ main.commissioned {
   .page > header hgroup p { order: 1; flex: 1 0 calc(100% - 9rem); margin: 0; line-height: 1.25 }
   .page > header .commissions { order: 2; height: 1.9rem; min-height: 0; padding-block: 0; font-size: 0.8rem }
   .motto { display: none }
+}
+
+/* In a short window, the dial goes beside the field, and the pot under the dial. */
+@media (35.5rem <= width <= 60rem) and (height <= 36rem), (width >= 35.5rem) and (height <= 28rem) {
+  .page { max-width: 60rem }
+
+  main:not(.finished) {
+    --dial: min(100vw - 25.5rem, 100dvh - 1rem);
+    --verdict-height: 2.4rem;
+    grid-template:
+      "dial readings" auto
+      "dial order" auto
+      "dial bench" 1fr
+      / var(--dial) minmax(0, 1fr);
+    gap: 0.25rem 0.5rem;
+  }
+
+  main:not(.finished) > #dial { max-width: calc(100dvh - 1rem) }
+
+  main:not(.finished) > .room {
+    grid-area: dial;
+    align-self: start;
+    width: 100%;
+    max-height: calc(100dvh - 1rem);
+    aspect-ratio: 5 / 7;
+    margin-top: calc(var(--dial) + 0.5rem);
+  }
+
+  /* With more width, the pot is beside the dial, and both stay in view down by the tray. */
+  @media (width >= 46rem) {
+    main:not(.finished) {
+      grid-template-areas: "room dial readings" "room dial order" "room dial bench";
+      grid-template-columns: minmax(0, 5fr) minmax(0, 7fr) minmax(22.5rem, 10fr);
+    }
+
+    main:not(.finished) > .room { grid-area: room; margin-top: 0 }
+    main:not(.finished) > :is(.room, #dial) { position: sticky; top: 0.5rem }
+  }
 }

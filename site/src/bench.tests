@@ -303,7 +303,10 @@ test "on any pot and any screen, Take back stays where it is, whatever the page 
   )
   pointer = each(Pointer.mouse, Pointer.finger)
   tab = open_sized(wheel, 1280, 800, pointer)
-  for (width, height) in [(320, 664), (360, 664), (390, 664), (560, 900), (940, 900), (1280, 800)] {
+  windows = [
+    (320, 664), (360, 664), (390, 664), (560, 900), (568, 480), (736, 480), (940, 900), (1280, 800),
+  ]
+  for (width, height) in windows {
     tab.resize(width, height)
     tab.store(:local, "studio", save_with(wheel))
     if wheel.commission is not none {

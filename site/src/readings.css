@@ -7,7 +7,7 @@ b { color: var(--cream); font: 500 2rem/1.1 var(--serif); font-variant-numeric: 
 progress { width: 100%; height: 0.35rem }
 p { min-height: 6em; font-size: 0.875rem; line-height: 1.45 }
 
-@media (max-width: 60rem) {
+@media (max-width: 60rem), (max-height: 28rem) {
   .readings { gap: 0.35rem }
   dl { grid-template-columns: auto auto; justify-content: space-between }
   b { font-size: 1.4rem }

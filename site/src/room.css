@@ -27,7 +27,7 @@
 .vase, .bottle { bottom: 68% }
 .bowl, .jar { bottom: 42% }
 
-@media (max-width: 60rem) {
+@media (max-width: 60rem), (max-height: 28rem) {
   .room { height: auto; border-radius: var(--radius) }
   .ledge { display: none }
 }
