@@ -323,6 +323,21 @@ test "on any pot and any screen, Take back stays where it is, whatever the page 
   }
 }
 
+test "Take back stays where it is when the page is scrolled down, and the tray loses a row" {
+  set_time_limit(2m)
+  (width, height) = each((960, 540), (375, 553))
+  words = example(:vase).words[..10]
+  tab = open_sized(Recipe { words }, width, height, :mouse)
+  for _ in words {
+    tab.scroll_by(css("html"), 0.0, tab.bounding_box("Take back").y.floor())
+    box = tab.bounding_box("Take back")
+    press_at(tab, :mouse, box.x + box.width / 2.0, box.y + box.height / 2.0)
+    expect tab.bounding_box("Take back") == box
+  }
+
+  expect reading(tab, "#height") == "0 of 120 letters"
+}
+
 test "a word from an old save can be taken back, to a lean that's exactly on the limit" {
   tab = open_studio()
   old_save = """
