@@ -103,6 +103,9 @@ main.commissioned {
   /* The dial leaves room for all that's between it and the bottom of the field. */
   main > #dial { max-width: max(10rem, 100dvh - 20rem); justify-self: center }
 
+  /* The page's end is kept well below Take back, or a tray that lost a row would scroll it. */
+  .page > .shelf { min-height: calc(100dvh - 20rem) }
+
   /* A finished pot gets the whole width. */
   main.finished { grid-template: "room" 24rem "bench" auto / minmax(0, 1fr) }
   main.finished.commissioned { grid-template-areas: "room" "order" "bench" }
