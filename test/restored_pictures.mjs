@@ -60,14 +60,22 @@ async function open(studio, isStill) {
   ]) await send(method, params, sessionId)
 
   return async code => {
-    const params = { expression: `(${code})()`, returnByValue: true }
+    const params = { expression: `(${code})()`, returnByValue: true, awaitPromise: true }
     const { result, exceptionDetails } = await send("Runtime.evaluate", params, sessionId)
     assert.equal(exceptionDetails, undefined)
     return result.value
   }
 }
 
-// These two run in the page. A blank picture is null.
+// These run in the page.
+const passFrames = async () => {
+  for (let frame = 0; frame < 5; frame++) await new Promise(requestAnimationFrame)
+}
+
+const holdWord = () => document.querySelector(".tray button").click()
+const openNewPot = () => document.querySelector(".commissions").click()
+
+// A blank picture is null.
 const pictures = () => [...document.querySelectorAll("canvas")].map(canvas => {
   const { data } = canvas.getContext("2d").getImageData(0, 0, canvas.width, canvas.height)
   const name = canvas.id || canvas.parentElement.className || canvas.parentElement.tagName
@@ -89,6 +97,7 @@ async function eventually(attempt) {
 
 async function expectRestored(run, count, isStill) {
   const before = await eventually(async () => {
+    await run(passFrames)
     const drawn = await run(pictures)
     assert.equal(drawn.filter(picture => picture.image).length, count)
     assert.equal(drawn.length, count)
@@ -111,6 +120,15 @@ try {
   // There's the dial, the wheel, the bowl on the shelf and the four pots on the wall.
   for (const isStill of [true, false]) {
     await expectRestored(await open(withShelf({ words: ["LIP", "LIFT"] }), isStill), 7, isStill)
+  }
+
+  // Whatever canvases there are, at each stage and in a dialog, they outlast any number of resets.
+  for (const words of [bowl.words.slice(0, 2), ["CREAM"], bowl.words]) {
+    const run = await open(withShelf({ form: "bowl", words, commission: { entry: "breakfast" } }), true)
+    await expectRestored(run, 7, true)
+    if (words.length == 2) await run(holdWord)
+    await run(openNewPot)
+    for (let reset = 0; reset < 2; reset++) await expectRestored(run, 11, true)
   }
 } finally {
   send("Browser.close").catch(() => {})
