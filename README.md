@@ -5,7 +5,7 @@ every letter has a weight: an M is a fat lump, and an I is barely a pinch. Keep 
 until it's tall enough, and it's fired with your words all over it.
 
     stet run --watch    # serves it at http://127.0.0.1:8080
-    stet test           # needs Node 22.15 or later, and Chromium
+    stet test           # needs Node 22.15 or later, and Chromium. --scripts adds test/
     stet prove
     stet release        # writes the site to site/dist
 
@@ -34,7 +34,8 @@ field, and if the window ends there, they're out of sight until the page is scro
 
 **New pot** offers four free forms, the commissions below, and working by eye, which hides the
 forecast. A finished pot gets a grade and a glaze, and can be saved as a picture. The wheel, the
-shelf and the bests are kept in the browser.
+shelf and the bests are kept in the browser. If the browser resets its graphics, every picture comes
+back by itself.
 
 **Take back** takes the last word off an unfinished pot, and puts it in hand in place of what was
 there. Each press takes one more, down to the bare wheel, and is saved at once. The pot is as it was
@@ -218,6 +219,8 @@ hint. These are proved:
   tested on their places, all the way up an example of each form.
 - The layout: what's seen together, and that the completions cover nothing, in windows of many sizes.
   That's with one machine's fonts, and wider ones could wrap a line and move Take back.
+- That the pictures come back. test/restored_pictures.mjs wipes every canvas in Chromium and says that
+  it's restored, but doesn't reset a real GPU.
 - The notes that a word plays, and that muting stops them. Those tests listen to a fake speaker, so
   no test hears the browser's own.
 

@@ -11,9 +11,12 @@ pub view Dial() {
   live target = tip_of(game.pot.clay.lean, game.pot.form.limit)
   var tip = @target
 
+  // A browser that resets its graphics gives the canvas back blank.
+  var reset_count = 0
+
   // The dial rests once its arrow has arrived, until something changes.
   task redraw {
-    restart on game.pot, game.held_letters, game.forecast
+    restart on game.pot, game.held_letters, game.forecast, @reset_count
 
     var last_frame = await Window.next_frame()
     pen = document.element("canvas#dial").get_context("2d") else return
@@ -35,5 +38,6 @@ pub view Dial() {
     height="720"
     role="img"
     aria-label="The wheel from above, with an arrow for the lean and a red circle for the limit"
+    on.mount={element.on_contextrestored(_ => @reset_count += 1)}
   ></canvas>
 }

@@ -15,12 +15,22 @@ pub view Portrait(recipe: Recipe, ...canvas) {
     width="368"
     height="576"
     aria-hidden="true"
-    on.mount={if element.get_context("2d") is some(pen) { draw_portrait(pen, recipe) }}
+    on.mount={await keep_drawn(element, recipe)}
     ...
   ></canvas>
 }
 
+// A browser that resets its graphics gives the canvas back blank.
+fn keep_drawn(canvas: HTMLCanvasElement, take recipe: Recipe) {
+  pen = canvas.get_context("2d") else return
+  loop {
+    draw_portrait(pen, recipe)
+    _ = await canvas.next_contextrestored()
+  }
+}
+
 fn draw_portrait(pen: CanvasRenderingContext2D, recipe: Recipe) {
+  pen.reset()
   scale = F64(pen.canvas.width) / frame_width
   pen.scale(scale, scale)
   pen.translate(frame_width / 2.0, ground_level)

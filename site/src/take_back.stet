@@ -1,11 +1,10 @@
-// The bench and a collapse each have this button, in the same spot, so that it can be pressed
-// again.
+// The bench and a collapse each have this button in the same spot, so it can be pressed again.
 import icons { Icon }
 import ./game
 import ./tray { offer_to_play }
 
-// Stet drops the rest of a double click if its first half has put another control in its place. That
-// suits Keep it or Mend it, so it's only waived while this runs, just after a press of Take back.
+// Stet drops the rest of a double click whose first half has put another control in its place. That
+// should stay so for Keep it and Mend it, so it's only waived while this runs.
 action await_next_press() {
   restart if running
 

@@ -13,16 +13,21 @@ const radians_a_pixel = 0.008
 pub view Wheel() {
   var pose = resting_pose(game.pot)
   var pointers = gestures.Pointers.new()
+  var is_wiped = false
   live word_count = game.pot.coils.size.with_noun("word", "words")
 
   fn animate(canvas: HTMLCanvasElement) {
     pen = canvas.get_context("2d") else return
+
+    // A browser that resets its graphics gives the canvas back blank.
+    canvas.on_contextrestored(_ => @is_wiped = true)
     var last_frame = await Window.next_frame()
     var drawn: Scene? = none
     loop {
       surface = surface_of(game.recipe, @pose.fired)
       scene = Scene { pot: game.pot, pose: @pose, surface, held: game.held_letters }
-      if fit_to_screen(canvas) or drawn != scene { draw_scene(pen, scene) }
+      if fit_to_screen(canvas) or @is_wiped or drawn != scene { draw_scene(pen, scene) }
+      @is_wiped = false
       drawn = scene
       now = await Window.next_frame()
 
