@@ -11,16 +11,15 @@ until it's tall enough, and it's fired with your words all over it.
 
 It's written in Stet, whose pages are experimental. It has only been tried in Chromium.
 
-## Open questions for the owner
+## What the owner has settled
 
-Take back is free and unlimited, but a commission must be filled within three hints and one mend.
-Where the two clash, the commission's rule was kept.
-
-- **Should Take back work on a collapsed commission?** It doesn't, since taking off the word that
-  toppled it is a mend, and there would be no end of them. It does work on a collapsed free pot, where
-  a mend now differs only by its seam and its count.
-- **Should a hint be free at the same height, if the words below have changed?** It isn't, since
-  that's a new hint, and a commission could have any number. It's free on the very same words.
+- **A collapsed commission has no Take back.** Taking off the word that toppled it is a mend, and it
+  has only one. On a collapsed free pot, a mend differs from Take back only by its seam and its
+  count.
+- **A hint is free again only on the very same words.** At the same height on other words it's a new
+  hint, or a commission could have any number.
+- **Three limits stay:** a killed browser, a very large shelf, and a tab that has missed a save and
+  finishes a free pot unawares. They're under Limits.
 
 ## Playing
 
@@ -189,7 +188,8 @@ hint. These are proved:
 - The compiler checks that a smash or a scrap can only come from the code that asks its question,
   and that no button makes an empty shelf or book, which could replace the saved one. That each
   question waits for a yes, and acts on the pot that it asked about, is only tested.
-- It also checks that the pots can only be saved by the one function that saves the bests with them.
+- It also checks that only three functions save: one for the pots, one for the bests and one for the
+  sound. That a save of the pots or the sound saves the bests too is only tested.
 - A save may have been edited by hand, so the shelf's numbers are checked each time that one is read.
   If they don't rise, or pass the count of shelved pots, the page says that it can't read the save,
   and starts afresh, or keeps what it had if it was already open. The next save puts the old text
@@ -219,8 +219,8 @@ hint. These are proved:
   tested on their places, all the way up an example of each form.
 - The layout: what's seen together, and that the completions cover nothing, in windows of many sizes.
   That's with one machine's fonts, and wider ones could wrap a line and move Take back.
-- That the pictures come back. test/restored_pictures.mjs wipes every canvas in Chromium and says that
-  it's restored, but doesn't reset a real GPU.
+- That the pictures come back. test/restored_pictures.mjs wipes every canvas in Chromium and says
+  that it's restored, but doesn't reset a real GPU.
 - The notes that a word plays, and that muting stops them. Those tests listen to a fake speaker, so
   no test hears the browser's own.
 
@@ -258,13 +258,17 @@ hint. These are proved:
   the saved wheel or shelf has its pot.
 - A save with bad shelf numbers, which only editing by hand makes, isn't repaired. None of it is
   read, and if its count is the largest Int, a finished pot can't be shelved.
-- A tab that still has the page from before commissions turns the wheel's and the shelf's pots into
-  free ones when it saves. The bests are saved apart, under "book", so it can't touch them.
-- A tab that still has the page from before Take back keeps the counts of hints and mends when it
-  saves. But it brings back seams that had gone, and forgets the words under each hint, so one at the
-  same height is free again.
+- A tab that has missed a save can finish a free pot unawares, since its word goes on top of those
+  that it hasn't shown. That can't be taken back.
+- Putting back a release from before commissions turns the wheel's and the shelf's pots into free
+  ones when it saves, for good. The bests are saved apart, under "book", so it can't touch them.
+- Putting back a release from before Take back keeps the counts of hints and mends. But its saves
+  bring back seams that had gone, and forget the words under each hint, so one at the same height is
+  free again. A tab that's only left open on either older page does no such harm: it refuses any save
+  that would lose something, and says that it couldn't save.
 - If the bests can't be read, the page says so, and the next filling puts them aside, under
-  "book.unread". Until then, the book shows the bests of the wheel and the shelf, but doesn't save them.
+  "book.unread". Until then, the book shows the bests of the wheel and the shelf, but doesn't save
+  them.
 - On a touch screen of 390 by 664, a commission's words push Hint and the tray just out of view.
 - A very large shelf is slow to open, since all its pots are drawn. Without a GPU, 100 vases take
   about 3 seconds.
@@ -282,7 +286,8 @@ It's all in site/src.
 | The sound | sound chooses the notes, and speaker plays them |
 | The page | game has its state, phrases its wording, and app puts the views together |
 
-The page uses Stet's look, icons, dialogs, toasts, combobox and gestures. It leaves out
+The page uses Stet's look, icons, dialogs, toasts, combobox and gestures. style.css pins the
+combobox's list below the field, where the widget would flip it over the forecast. It leaves out
 widgets/shortcuts, since letters go to the word field and no key is for the whole page, and
 widgets/tooltips, since the buttons have words or familiar icons. The book is a group of
 radio buttons, and not an extra/data_table, since it's one choice with the free forms. It isn't behind

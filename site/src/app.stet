@@ -30,7 +30,7 @@ claim never uses Studio.new except [game.saved]
 // Nor an empty book, which would lose the bests.
 claim never uses Book.new except [game.saved_book]
 
-// No pot is saved without the bests.
+// The pots are only saved by way of change_studio, which saves the bests with them.
 claim never uses Storage.set except [game.change_studio, game.save_bests, sound.toggle]
 
 view Page() {
