@@ -254,6 +254,8 @@ hint. These are proved:
 ## Limits
 
 - A browser that's killed can lose its latest saves, up to about a minute of them.
+- Once a tab has failed to save and another tab has saved, the first saves no more pots until it's
+  reloaded, and says that it couldn't save.
 - A best that's waiting for room is only in its tab. If that closes first, the best is lost, unless
   the saved wheel or shelf has its pot.
 - A save with bad shelf numbers, which only editing by hand makes, isn't repaired. None of it is
