@@ -1,7 +1,7 @@
 import test_tabs { BrowserTab, css }
-import ./helpers { all_but_cream, made_for, wordiest_pot }
+import ./helpers { all_but_cream, free_pot, made_for, wordiest_pot }
+import ./player { Pointer, almost_a_vase, open_studio, play, reading }
 import ./recipe { Recipe }
-import ./player { Pointer, almost_a_vase, open_sized, open_studio, open_with, play, reading }
 
 with test_tabs
 
@@ -29,7 +29,7 @@ test "How to play mentions Take back" {
 }
 
 test "the page fits a phone, from the middle of a pot to its end" {
-  tab = open_with("vase", almost_a_vase)
+  tab = open_studio(wheel: free_pot(:vase, almost_a_vase))
   tab.resize(each(320, 390, 980), 720)
   expect not tab.overflows_horizontally(css("html"))
   play(tab, "glaze")
@@ -66,7 +66,11 @@ fn expect_all_in_view(tab: BrowserTab, width: Int, height: Int) {
 test "in a short window, the dial, the order, its warning and the field are seen together" {
   set_time_limit(2m)
   (width, height, pointer): (Int, Int, Pointer) = each((844, 390, :finger), (960, 540, :mouse))
-  tab = open_sized(made_for(:entry(:market), all_but_cream), width, height, pointer)
+  tab = open_studio(
+    wheel: made_for(:entry(:market), all_but_cream),
+    size: (width, height),
+    pointer: pointer,
+  )
   tab.type("Your word", "water")
   expect reading(tab, ".order b") == "LEMON | MANGO | GUMBO" and reading(tab, "#lean b") == "9.3"
   expect reading(tab, "#outlook").starts_with("WATER would reach the top")
@@ -81,7 +85,7 @@ const heights = [320, 390, 448, 449, 568, 576, 577, 700]
 test "the dial and the field are seen together in any window of at least 320 by 568, or 568 by 320" {
   set_time_limit(4m)
   wheel = each(wordiest_pot(), Recipe { words: ["LIP", "LIFT"] })
-  tab = open_sized(wheel, 1280, 800, each(Pointer.finger, Pointer.mouse))
+  tab = open_studio(wheel: wheel, size: (1280, 800), pointer: each(Pointer.finger, Pointer.mouse))
   tab.type("Your word", "headquarters")
   for width in widths {
     for height in heights {

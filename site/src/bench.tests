@@ -1,9 +1,7 @@
 import test_tabs { BrowserTab, css, role }
 import ./examples { example }
-import ./helpers { all_but_cream, breakfast, made_for, wordiest_pot }
-import ./player {
-  Pointer, open_on, open_sized, open_studio, open_with, play, press_at, reading, save_with,
-}
+import ./helpers { all_but_cream, breakfast, free_pot, made_for, wordiest_pot }
+import ./player { Pointer, open_studio, play, press_at, reading, save_with }
 import ./recipe { Recipe }
 
 with test_tabs
@@ -36,7 +34,7 @@ test "a word is forecast before it's played" {
 
 test "the warning and the collapse go by the form's own limit" {
   // CLAY leans by 11.7, which a vase would stand.
-  tab = open_with("bottle", "")
+  tab = open_studio(wheel: free_pot(:bottle, ""))
   tab.type("Your word", "lip")
   expect reading(tab, "#verdict") == "LIP would leave a lean of 6.3."
   expect tab.count(css(".bench .danger")) == 0
@@ -110,7 +108,7 @@ test "in a short window, the completions still open below the field" {
 test "the completions leave Other words and Hint in view, and one click on either works" {
   set_time_limit(2m)
   (width, height) = each((1280, 800), (390, 664), (320, 664))
-  tab = open_with("vase", "LIP LIFT FIRE TALL LITTLE TILT CLAY WHEEL HAND TURN")
+  tab = open_studio(wheel: free_pot(:vase, "LIP LIFT FIRE TALL LITTLE TILT CLAY WHEEL HAND TURN"))
   tab.resize(width, height)
 
   // The completions of CON are too long for a phone, so there they scroll.
@@ -138,7 +136,7 @@ test "the completions leave the warning that would save Breakfast uncovered" {
   set_time_limit(2m)
   (width, height, pointer): (Int, Int, Pointer) =
     each((360, 640, :finger), (375, 553, :finger), (940, 800, :mouse))
-  tab = open_sized(breakfast(all_but_cream), width, height, pointer)
+  tab = open_studio(wheel: breakfast(all_but_cream), size: (width, height), pointer: pointer)
   tab.type("Your word", "water")
   expect reading(tab, "#outlook") == "WATER would reach the top and leave out CREAM."
   expect reading(tab, "#verdict") == "WATER would steady it to 8.7."
@@ -146,7 +144,11 @@ test "the completions leave the warning that would save Breakfast uncovered" {
 }
 
 test "the completions leave a warning of two lines uncovered" {
-  tab = open_sized(made_for(:entry(:market), all_but_cream), 390, 664, :finger)
+  tab = open_studio(
+    wheel: made_for(:entry(:market), all_but_cream),
+    size: (390, 664),
+    pointer: :finger,
+  )
   tab.type("Your word", "water")
   expect reading(tab, "#outlook")
     == "WATER would reach the top and leave out LEMON, MANGO and GUMBO."
@@ -154,7 +156,7 @@ test "the completions leave a warning of two lines uncovered" {
 }
 
 test "the completions leave a free pot's forecast uncovered" {
-  tab = open_sized(Recipe { words: ["LIP", "LIFT"] }, 375, 553, :finger)
+  tab = open_studio(wheel: Recipe { words: ["LIP", "LIFT"] }, size: (375, 553), pointer: :finger)
   tab.type("Your word", "moon")
   expect reading(tab, "#verdict") == "MOON would topple it, with a lean of 15.5."
   expect not completions_cover(tab, "#verdict")
@@ -163,7 +165,7 @@ test "the completions leave a free pot's forecast uncovered" {
 test "however the page is sized or scrolled, the completions cover nothing else on it" {
   set_time_limit(4m)
   wheel = each(made_for(:entry(:market), all_but_cream), Recipe { words: ["LIP", "LIFT"] })
-  tab = open_sized(wheel, 1280, 800, each(Pointer.mouse, Pointer.finger))
+  tab = open_studio(wheel: wheel, size: (1280, 800), pointer: each(Pointer.mouse, Pointer.finger))
   tab.type("Your word", "con")
   for width in [320, 390, 568, 844, 1280] {
     for height in [200, 390, 553, 664] {
@@ -180,7 +182,7 @@ test "however the page is sized or scrolled, the completions cover nothing else 
 test "a completion can be picked by a click, a tap or the arrows, and isn't played" {
   set_time_limit(2m)
   pointer = each(Pointer.mouse, Pointer.finger)
-  tab = open_sized(breakfast(all_but_cream), 1280, 800, pointer)
+  tab = open_studio(wheel: breakfast(all_but_cream), size: (1280, 800), pointer: pointer)
   tab.type("Your word", "water")
   waterfall = role(:option, "WATERFALL")
   if pointer == :mouse { tab.click(waterfall) } else { tab.tap(waterfall) }
@@ -231,10 +233,10 @@ test "a complaint goes when another tab makes it untrue" {
 test "the verdict is about the pot that's there now, whatever was entered before" {
   set_time_limit(2m)
   word = each("clay", "kiln", "qat")
-  tab = open_with("bowl", "CLAY KILN")
+  tab = open_studio(wheel: free_pot(:bowl, "CLAY KILN"))
   play(tab, word)
   for text in ["CLAY", "", "KILN", "LIP LIFT", "CLAY KILN"] {
-    fresh = open_with("bowl", text)
+    fresh = open_studio(wheel: free_pot(:bowl, text))
     fresh.type("Your word", word)
     expect reading(tab, "#verdict") == reading(fresh, "#verdict")
     fresh.close()
@@ -283,7 +285,7 @@ test "on any pot, each key on Take back takes one word, and none is played once 
     breakfast("HONEY CREAM"),
   )
   key = each("enter", "space")
-  tab = open_on(wheel)
+  tab = open_studio(wheel: wheel)
   tab.focus("Take back")
   for presses in 1..=wheel.words.size + 2 {
     tab.press(key)
@@ -302,7 +304,7 @@ test "on any pot and any screen, Take back stays where it is, whatever the page 
     wordiest_pot(),
   )
   pointer = each(Pointer.mouse, Pointer.finger)
-  tab = open_sized(wheel, 1280, 800, pointer)
+  tab = open_studio(wheel: wheel, size: (1280, 800), pointer: pointer)
   windows = [
     (320, 664), (360, 664), (390, 664), (560, 900), (568, 480), (736, 480), (940, 900), (1280, 800),
   ]
@@ -327,7 +329,7 @@ test "Take back stays where it is when the page is scrolled down, and the tray l
   set_time_limit(2m)
   (width, height) = each((960, 540), (375, 553))
   words = example(:vase).words[..10]
-  tab = open_sized(Recipe { words }, width, height, :mouse)
+  tab = open_studio(wheel: Recipe { words }, size: (width, height))
   for _ in words {
     tab.scroll_by(css("html"), 0.0, tab.bounding_box("Take back").y.floor())
     box = tab.bounding_box("Take back")
@@ -357,7 +359,7 @@ test "a word from an old save can be taken back, to a lean that's exactly on the
 
 test "Take back, in a tab that has missed a save, only catches up" {
   set_time_limit(2m)
-  tab = open_with("vase", "LIP LIFT")
+  tab = open_studio(wheel: free_pot(:vase, "LIP LIFT"))
   tab.type("Your word", "CLA")
   tab.store(:local, "studio", save_with(Recipe { words: ["LIP", "LIFT", "FIRE"] }), is_heard: false)
   tab.click("Take back")
@@ -373,7 +375,7 @@ test "Take back, in a tab that has missed a save, only catches up" {
 }
 
 test "two tabs take turns taking words back, and each holds the one that it took" {
-  first = open_with("vase", "LIP LIFT FIRE")
+  first = open_studio(wheel: free_pot(:vase, "LIP LIFT FIRE"))
   second = open_studio()
   first.click("Take back")
   second.click("Take back")

@@ -1,5 +1,7 @@
 import test_tabs { BrowserTab, TestColor, css, role, wait }
-import ./player { open_studio, open_with, play }
+import ./forms { Form }
+import ./helpers { free_pot }
+import ./player { open_studio, play }
 
 with test_tabs
 
@@ -45,7 +47,7 @@ test "the forecast is green inside the limit, and red beyond it" {
 
 test "the red circle is the form's own limit, and a fallen pot's arrow is red and beyond it" {
   set_time_limit(2m)
-  tab = open_with("bottle", "LIP")
+  tab = open_studio(wheel: free_pot(:bottle, "LIP"))
   tab.type("Your word", "clay")
   wait(1s)
 
@@ -59,16 +61,16 @@ test "the red circle is the form's own limit, and a fallen pot's arrow is red an
 }
 
 // A line of points through the figure above the red circle.
-fn limit_label(form: Str) -> List<TestColor> {
-  tab = open_with(form, "")
+fn limit_label(form: Form) -> List<TestColor> {
+  tab = open_studio(wheel: free_pot(form, ""))
   wait(1s)
   List.filled_by(12, step => color_toward(tab, 9.8 - 0.03 * F64(step), 96.0))
 }
 
 test "the red circle is labeled by the form" {
   set_time_limit(2m)
-  vase = limit_label("vase")
-  expect limit_label("vase") == vase and limit_label("bowl") != vase
+  vase = limit_label(:vase)
+  expect limit_label(:vase) == vase and limit_label(:bowl) != vase
 }
 
 // A number with two digits reaches further to the side than one with a single digit.
@@ -88,7 +90,7 @@ test "the dial numbers its positions from 1, as the advice does" {
 }
 
 test "each position shows its topmost letter" {
-  tab = open_with("vase", "CLAY KILN WHEEL")
+  tab = open_studio(wheel: free_pot(:vase, "CLAY KILN WHEEL"))
   wait(1s)
 
   // The last L lies over the C at position 1, and is thinner.

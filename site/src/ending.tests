@@ -1,8 +1,7 @@
 import test_tabs { BrowserTab, css, role, wait }
-import ./helpers { all_but_cream, breakfast, three_in_8, two_in_6, two_in_8 }
+import ./helpers { all_but_cream, breakfast, free_pot, three_in_8, two_in_6, two_in_8 }
 import ./player {
-  Pointer, almost_a_vase, bests, choose_new, open_on, open_sized, open_studio, open_with, play,
-  press_at, reading, scene_colors,
+  Pointer, almost_a_vase, bests, choose_new, open_studio, play, press_at, reading, scene_colors,
 }
 import ./recipe { Recipe }
 
@@ -25,7 +24,7 @@ test "passing the limit collapses the pot, and a mend takes off just the last wo
 }
 
 test "the word that toppled a free pot can be taken back, which isn't a mend" {
-  tab = open_with("vase", "{almost_a_vase} MAMMOTH")
+  tab = open_studio(wheel: free_pot(:vase, "{almost_a_vase} MAMMOTH"))
   tab.click("Take back")
   expect reading(tab, "#height") == "116 of 120 letters"
   expect tab.value("Your word") == "MAMMOTH" and tab.is_focused("Your word")
@@ -49,7 +48,7 @@ test "after a collapse, the keyboard stays on Take back, and a second Enter take
 test "after a collapse, a second click or tap on the same spot takes a second word" {
   set_time_limit(2m)
   (width, height, pointer): (Int, Int, Pointer) = each((1280, 800, :mouse), (390, 664, :finger))
-  tab = open_sized(Recipe {}, width, height, pointer)
+  tab = open_studio(wheel: Recipe {}, size: (width, height), pointer: pointer)
   play(tab, "lip lift fire tall mummy")
   expect reading(tab, "#lean b") == "19.8"
   box = tab.bounding_box("Take back")
@@ -62,7 +61,7 @@ test "after a collapse, a second click or tap on the same spot takes a second wo
 }
 
 test "a double click counts twice after a collapse, and Stet's guard against those then returns" {
-  tab = open_with("vase", "LIP LIFT FIRE TALL MUMMY")
+  tab = open_studio(wheel: free_pot(:vase, "LIP LIFT FIRE TALL MUMMY"))
   tab.double_click("Take back")
   expect reading(tab, "#height") == "11 of 120 letters"
 
@@ -72,7 +71,7 @@ test "a double click counts twice after a collapse, and Stet's guard against tho
 
 test "the ending counts a hint and a mend whose words were taken back" {
   set_time_limit(2m)
-  tab = open_with("vase", almost_a_vase)
+  tab = open_studio(wheel: free_pot(:vase, almost_a_vase))
   tab.click("Hint")
   play(tab, "mammoth")
   tab.click("Mend it")
@@ -89,7 +88,7 @@ test "a collapsed pot can be started again" {
 }
 
 test "a word that reaches the top but passes the limit doesn't finish the pot" {
-  tab = open_with("vase", almost_a_vase)
+  tab = open_studio(wheel: free_pot(:vase, almost_a_vase))
   play(tab, "mammoth")
   expect tab.is_visible("The vase has collapsed")
 }
@@ -100,14 +99,14 @@ test "a pot with more letters than it needs gives just their number, standing or
     ("MUMMY", "The vase has collapsed", "121 letters"),
     ("MOON", "The vase has collapsed", "120 of 120 letters"),
   )
-  tab = open_with("vase", almost_a_vase)
+  tab = open_studio(wheel: free_pot(:vase, almost_a_vase))
   expect reading(tab, "#height") == "116 of 120 letters"
   play(tab, word)
   expect tab.is_visible(heading) and reading(tab, "#height") == height
 }
 
 test "a finished pot is graded, and owns up to its hints and mends" {
-  tab = open_with("vase", almost_a_vase)
+  tab = open_studio(wheel: free_pot(:vase, almost_a_vase))
   tab.double_click("Hint")
   play(tab, "mammoth")
   tab.click("Mend it")
@@ -126,7 +125,7 @@ test "the steadiest pots get three stars, and the wobbliest one" {
       "★☆☆",
     ),
   )
-  tab = open_with("bowl", text)
+  tab = open_studio(wheel: free_pot(:bowl, text))
   expect reading(tab, ".ending h2") == title and reading(tab, ".ending .stars") == stars
 }
 
@@ -137,7 +136,7 @@ fn warmth(tab: BrowserTab) -> Int {
 }
 
 test "the pot takes the glaze that's chosen, and keeps it" {
-  tab = open_with("vase", "{almost_a_vase} GLAZE")
+  tab = open_studio(wheel: free_pot(:vase, "{almost_a_vase} GLAZE"))
   tab.click("Honey")
   expect warmth(tab) > 40
   tab.click("Cobalt")
@@ -174,7 +173,7 @@ test "a best is announced, and outlasts worse pots, smashing and a reload" {
 
 test "a new best is still one after a glaze and a reload, and a tie isn't one" {
   set_time_limit(2m)
-  tab = open_on(breakfast(all_but_cream))
+  tab = open_studio(wheel: breakfast(all_but_cream))
   play(tab, "cream")
   tab.click("Cobalt")
   tab.reload()
@@ -187,7 +186,7 @@ test "a new best is still one after a glaze and a reload, and a tie isn't one" {
 
 test "a pot that misses a word is graded and shelved, and opens nothing" {
   set_time_limit(2m)
-  tab = open_on(breakfast(all_but_cream))
+  tab = open_studio(wheel: breakfast(all_but_cream))
   play(tab, "wheel")
   expect tab.is_visible("A steady bowl") and tab.is_visible(role(:img, "2 of 3 stars"))
   expect reading(tab, "#delivery") == "Didn’t fill Breakfast: it missed CREAM."
@@ -197,7 +196,7 @@ test "a pot that misses a word is graded and shelved, and opens nothing" {
 }
 
 test "a commission's words on a free bowl fill nothing" {
-  tab = open_with("bowl", "")
+  tab = open_studio(wheel: free_pot(:bowl, ""))
   play(tab, two_in_6)
   expect tab.is_visible("A steady bowl") and tab.count(css("#delivery")) == 0
   expect bests(tab)[1..4] == ["Not filled yet", "Not filled yet", "Locked"]

@@ -1,12 +1,12 @@
-import json
 import test_tabs { css, role }
 import ./examples { example }
-import ./player { almost_a_vase, choose_new, open_studio, open_with, reading, save_with }
+import ./helpers { free_pot }
+import ./player { almost_a_vase, choose_new, open_studio, reading, save_with }
 
 with test_tabs
 
 test "Start again, in a tab that's behind, doesn't scrap a pot that has since been mended" {
-  tab = open_with("vase", "CLAY WHEEL")
+  tab = open_studio(wheel: free_pot(:vase, "CLAY WHEEL"))
   mended = `{"wheel": {"words": ["CLAY", "KILN"], "mends": [4]}}`
   tab.store(:local, "studio", mended, is_heard: false)
   tab.click("Start again")
@@ -38,7 +38,7 @@ test "a tab that's behind does nothing to a pot that it hasn't shown, and catche
 }
 
 test "a tab that can't save isn't taken to be behind" {
-  tab = open_with("vase", "CLAY")
+  tab = open_studio(wheel: free_pot(:vase, "CLAY"))
   tab.set_storage_full(true)
   player.play(tab, "kiln mammoth")
   tab.click("Mend it")
@@ -51,7 +51,7 @@ test "a tab that can't save isn't taken to be behind" {
 
 test "a tab that failed to save, and was overtaken, says so and saves no pot until it's reloaded" {
   set_time_limit(2m)
-  tab = open_with("vase", "LIP")
+  tab = open_studio(wheel: free_pot(:vase, "LIP"))
   tab.set_storage_full(true)
   player.play(tab, "lift")
   tab.set_storage_full(false)
@@ -111,7 +111,7 @@ test "the question starts at 12 letters, counting a word that toppled the pot" {
 
 test "a no keeps the pot and the word in hand, and a yes starts the form that was chosen" {
   set_time_limit(2m)
-  tab = open_with("vase", "LIP LIFT STILL")
+  tab = open_studio(wheel: free_pot(:vase, "LIP LIFT STILL"))
   tab.type("Your word", "CLAY")
   before = tab.stored(:local, "studio")
   for key in ["escape", "enter"] {
@@ -133,7 +133,7 @@ test "a no keeps the pot and the word in hand, and a yes starts the form that wa
 }
 
 test "Enter on New pot, however often it's pressed, scraps nothing" {
-  tab = open_with("jar", "LIP LIFT STILL")
+  tab = open_studio(wheel: free_pot(:jar, "LIP LIFT STILL"))
   tab.press_in("New pot", "enter")
   tab.press("enter")
   expect tab.is_visible("Scrap this jar?")
@@ -142,13 +142,13 @@ test "Enter on New pot, however often it's pressed, scraps nothing" {
 }
 
 test "a finished pot is shelved with no question" {
-  tab = open_with("vase", "{almost_a_vase} GLAZE")
+  tab = open_studio(wheel: free_pot(:vase, "{almost_a_vase} GLAZE"))
   choose_new(tab, "Vase")
   expect tab.count(css("dialog")) == 0 and reading(tab, ".shelf h3") == "Celadon vase no. 1"
 }
 
 test "a yes scraps nothing once another tab has played a word" {
-  first = open_with("vase", "LIP LIFT STILL")
+  first = open_studio(wheel: free_pot(:vase, "LIP LIFT STILL"))
   second = open_studio()
   choose_new(first, "Bowl")
   player.play(second, "tilt")
@@ -162,7 +162,7 @@ test "a yes scraps nothing once another tab has played a word" {
 }
 
 test "the question outlasts another tab's mend, and a yes then scraps nothing" {
-  first = open_with("vase", "LIP LIFT MUMMY")
+  first = open_studio(wheel: free_pot(:vase, "LIP LIFT MUMMY"))
   second = open_studio()
   first.click("Start again")
   second.click("Mend it")
@@ -173,7 +173,7 @@ test "the question outlasts another tab's mend, and a yes then scraps nothing" {
 
 test "a yes doesn't scrap another tab's new pot, even one of the same words" {
   set_time_limit(2m)
-  first = open_with("vase", "LIP LIFT STILL")
+  first = open_studio(wheel: free_pot(:vase, "LIP LIFT STILL"))
   second = open_studio()
   for tab in [first, second] { choose_new(tab, "Vase") }
   second.click("Scrap it")
@@ -189,7 +189,7 @@ test "a yes doesn't scrap another tab's new pot, even one of the same words" {
 }
 
 test "a yes still counts if another tab has only changed the shelf" {
-  tab = open_with("vase", "LIP LIFT STILL")
+  tab = open_studio(wheel: free_pot(:vase, "LIP LIFT STILL"))
   choose_new(tab, "Bowl")
   tab.store(:local, "studio", `{"wheel": {"words": ["LIP", "LIFT", "STILL"]}, "shelved_count": 3}`)
   tab.click("Scrap it")
@@ -198,7 +198,7 @@ test "a yes still counts if another tab has only changed the shelf" {
 }
 
 test "a tab that shows a small pot doesn't scrap the large one that it has missed" {
-  tab = open_with("vase", "LIP LIFT")
+  tab = open_studio(wheel: free_pot(:vase, "LIP LIFT"))
   tab.store(:local, "studio", `{"wheel": {"words": ["LIP", "LIFT", "STILL"]}}`, is_heard: false)
   choose_new(tab, "Bowl")
   expect reading(tab, "#height") == "12 of 120 letters"

@@ -14,8 +14,12 @@ pub fn pot_of(form: Form, text: Str) -> Pot {
   pot
 }
 
+pub fn free_pot(form: Form, text: Str) -> Recipe {
+  Recipe { form, words: pot_of(form, text).words() }
+}
+
 pub fn made_for(commission: Commission, text: Str) -> Recipe {
-  Recipe { form: commission.form(), words: pot_of(commission.form(), text).words(), commission }
+  Recipe { ..free_pot(commission.form(), text), commission }
 }
 
 pub fn breakfast(text: Str) -> Recipe { made_for(:entry(:breakfast), text) }

@@ -1,12 +1,10 @@
 import json
-import test_tabs { BrowserTab, css, open_blank_tab, role, wait }
+import test_tabs { BrowserTab, css, role, wait }
 import ./book { Book }
-import ./helpers { breakfast, made_for, two_in_6, two_in_8 }
+import ./helpers { breakfast, free_pot, made_for, two_in_6, two_in_8 }
+import ./player { almost_a_vase, bests, choose_new, open_studio, play, reading, save_with }
 import ./recipe { Recipe }
 import ./studio { Studio }
-import ./player {
-  almost_a_vase, bests, choose_new, open_on, open_studio, save_with, open_with, play, reading,
-}
 
 with test_tabs
 
@@ -38,7 +36,7 @@ test "the dialog warns before a pot is scrapped, and Cancel keeps it" {
 
 test "the warning is for a pot that would be lost, and so not for a finished one or a bare wheel" {
   (text, warnings) = each(("MAMMOTH", 1), ("{almost_a_vase} GLAZE", 0), ("", 0))
-  tab = open_with("vase", text)
+  tab = open_studio(wheel: free_pot(:vase, text))
   tab.click("New pot")
   expect tab.count(css("dialog .warning")) == warnings
 }
@@ -124,7 +122,7 @@ test "a save from before commissions has free pots, even a bowl with HONEY and C
 }
 
 test "starting a commission asks before it scraps a pot, as any start does" {
-  tab = open_with("vase", "LIP LIFT STILL")
+  tab = open_studio(wheel: free_pot(:vase, "LIP LIFT STILL"))
   choose_new(tab, "Breakfast")
   expect tab.is_visible("Scrap this vase?")
   tab.click("Scrap it")
@@ -132,7 +130,7 @@ test "starting a commission asks before it scraps a pot, as any start does" {
 }
 
 test "a best outlasts an older page's save, and a studio that can't be read" {
-  tab = open_on(breakfast(two_in_6.replace(" GRANDMOTHER", "")))
+  tab = open_studio(wheel: breakfast(two_in_6.replace(" GRANDMOTHER", "")))
   play(tab, "grandmother")
   tab.store(:local, "studio", each(`{"wheel": {"words": ["CLAY"]}}`, "\{"))
   tab.reload()
@@ -140,13 +138,14 @@ test "a best outlasts an older page's save, and a studio that can't be read" {
 }
 
 test "a filling that was saved without the book still counts" {
-  tab = open_on(breakfast(two_in_6))
+  tab = open_studio()
+  tab.store(:local, "studio", save_with(breakfast(two_in_6)))
   if each(true, false) { tab.reload() } else { choose_new(tab, "Jar") }
   expect bests(tab)[1] == "Best: ★★☆ in 6 words"
 }
 
 test "a best that there was no room for is saved when its pot is shelved" {
-  tab = open_on(breakfast(two_in_6.replace(" GRANDMOTHER", "")))
+  tab = open_studio(wheel: breakfast(two_in_6.replace(" GRANDMOTHER", "")))
   tab.set_storage_full(true)
   play(tab, "grandmother")
   tab.set_storage_full(false)
@@ -162,7 +161,7 @@ fn smash_first_bowl(tab: BrowserTab) {
 
 test "a best whose pot was shelved with no room is kept by the next save, even a smash" {
   set_time_limit(2m)
-  tab = open_on(breakfast(two_in_6.replace(" GRANDMOTHER", "")))
+  tab = open_studio(wheel: breakfast(two_in_6.replace(" GRANDMOTHER", "")))
   tab.set_storage_full(true)
   play(tab, "grandmother")
   choose_new(tab, "Vase")
@@ -213,7 +212,7 @@ test "wherever its pot has gone, a best is in the first save of any kind that th
     ("shelve smash MAMMOTH", "mend"),
     ("shelve smash ENCYCLOPEDIA", "scrap"),
   )
-  tab = open_on(breakfast(two_in_6.replace(" GRANDMOTHER", "")))
+  tab = open_studio(wheel: breakfast(two_in_6.replace(" GRANDMOTHER", "")))
   tab.set_storage_full(true)
   act(tab, "GRANDMOTHER {without_room}")
   expect stored_bests(tab) == [none, none]
@@ -224,7 +223,7 @@ test "wherever its pot has gone, a best is in the first save of any kind that th
 
 test "a best that's waiting for room outlasts another tab's save of the book, which is kept too" {
   set_time_limit(2m)
-  tab = open_on(breakfast(two_in_6.replace(" GRANDMOTHER", "")))
+  tab = open_studio(wheel: breakfast(two_in_6.replace(" GRANDMOTHER", "")))
   tab.set_storage_full(true)
   act(tab, "GRANDMOTHER shelve smash")
   tab.set_storage_full(false)
@@ -265,7 +264,7 @@ test "a lost best comes back from its pot on the shelf, and outlasts smashing th
 }
 
 test "a book that can't be read is left alone, and the player is told" {
-  tab = open_on(breakfast(two_in_6))
+  tab = open_studio(wheel: breakfast(two_in_6))
   tab.store(:local, "book", "\{")
   tab.reload()
   expect tab.has_text(css("body"), "Your bests couldn’t be read")
@@ -299,7 +298,7 @@ test "a pot that only ties with a best that came back from the shelf isn't a new
 }
 
 test "on a phone, the book leaves Start, its warning and the switch in view" {
-  tab = open_with("vase", "CLAY")
+  tab = open_studio(wheel: free_pot(:vase, "CLAY"))
   tab.resize(each(320, 390), 568)
   tab.click("New pot")
   expect not tab.overflows_horizontally(css("dialog"))
@@ -310,7 +309,7 @@ test "on a phone, the book leaves Start, its warning and the switch in view" {
 }
 
 test "on a phone, the commission that Start would begin is in view, and is never a locked one" {
-  tab = open_on(made_for(:entry(:market), ""))
+  tab = open_studio(wheel: made_for(:entry(:market), ""))
   tab.resize(390, 568)
   tab.click("New pot")
   chosen = tab.bounding_box(css(":checked"))
@@ -325,15 +324,8 @@ test "on a phone, the commission that Start would begin is in view, and is never
 
 // The clock starts at 09:00 UTC on March 1, 2027. That's 23:00 on that day in Kiritimati, and 23:00
 // on the day before in Honolulu.
-fn open_in(zone: Str, after: Duration) -> BrowserTab {
-  tab = open_blank_tab(browser: zone)
-  tab.set_time_zone(zone)
-  tab.set_reduced_motion(true)
-  tab.set_frame_rate(1)
-  wait(after)
-  tab.visit("/")
-  tab
-}
+const kiritimati = "Pacific/Kiritimati"
+const honolulu = "Pacific/Honolulu"
 
 fn todays_offer(tab: BrowserTab) -> Text {
   reading(tab, ".book label:first-child :is(.form, .words)")
@@ -341,13 +333,13 @@ fn todays_offer(tab: BrowserTab) -> Text {
 
 test "today's commission goes by the local date, whatever the zone and the save" {
   set_time_limit(2m)
-  east = open_in("Pacific/Kiritimati", 0s)
-  east.store(:local, "studio", save_with(breakfast(two_in_6)))
+  east = open_studio(wheel: breakfast(two_in_6), zone: kiritimati)
   east.click("New pot")
   expect todays_offer(east) == "Vase | ORCHID LARCH BREEZE"
   east.close()
 
-  west = open_in("Pacific/Honolulu", 59m + 50s)
+  west = open_studio(zone: honolulu, after: 59m + 50s)
+  west.set_frame_rate(1)
   west.click("New pot")
   west.click(role(:radio, "Today’s commission"))
   expect todays_offer(west).starts_with("Jar")
@@ -361,7 +353,8 @@ test "today's commission goes by the local date, whatever the zone and the save"
 
 test "a pot keeps its commission past midnight, and counts for that date" {
   set_time_limit(4m)
-  tab = open_in("Pacific/Kiritimati", 59m + 30s)
+  tab = open_studio(zone: kiritimati, after: 59m + 30s)
+  tab.set_frame_rate(1)
   choose_new(tab, "Today’s commission")
   play(tab, "lip")
   wait(40s)

@@ -1,12 +1,12 @@
 import test_tabs { css }
 import ./helpers { all_but_cream, breakfast, made_for }
-import ./player { choose_new, open_on, open_studio, order, play, reading, save_with }
+import ./player { choose_new, open_studio, order, play, reading, save_with }
 import ./recipe { Recipe }
 
 with test_tabs
 
 test "each missing word is forecast for now, or for straight after the word in hand" {
-  tab = open_on(breakfast(""))
+  tab = open_studio(wheel: breakfast(""))
   expect reading(tab, ".order h2") == "Breakfast"
   (now, after) = ("if played now.", "straight after")
   cases: List<(Text, Text, Text)> = [
@@ -25,7 +25,7 @@ test "each missing word is forecast for now, or for straight after the word in h
 }
 
 test "by eye, the ordered words have no figure and no warning of toppling" {
-  tab = open_on(Recipe { ..breakfast(""), is_by_eye: true })
+  tab = open_studio(wheel: Recipe { ..breakfast(""), is_by_eye: true })
   for typed in ["", "lip", "cream", "mummy"] {
     tab.type("Your word", typed)
     expect order(tab) == "HONEY | CREAM" and tab.count(css("main .danger")) == 0
@@ -34,7 +34,7 @@ test "by eye, the ordered words have no figure and no warning of toppling" {
 }
 
 test "a click takes a missing word in hand, and it's ticked once it's placed" {
-  tab = open_on(breakfast(""))
+  tab = open_studio(wheel: breakfast(""))
   tab.click(css(".order li:first-child button"))
   expect tab.value("Your word") == "HONEY" and reading(tab, "#height") == "0 of 48 letters"
   tab.press("enter")
@@ -43,7 +43,7 @@ test "a click takes a missing word in hand, and it's ticked once it's placed" {
 
 test "the page says which words a finishing word would leave out, even by eye" {
   is_by_eye = each(false, true)
-  tab = open_on(Recipe { ..breakfast(all_but_cream), is_by_eye })
+  tab = open_studio(wheel: Recipe { ..breakfast(all_but_cream), is_by_eye })
   expect reading(tab, "#height") == "43 of 48 letters"
   before = order(tab)
   tab.type("Your word", "wheel")
@@ -60,7 +60,7 @@ test "the page says which words a finishing word would leave out, even by eye" {
 }
 
 test "an ordered word that topples the pot isn't ticked, even at the top" {
-  tab = open_on(breakfast(all_but_cream))
+  tab = open_studio(wheel: breakfast(all_but_cream))
   play(tab, "tilt cream")
   expect reading(tab, "#height") == "52 letters" and reading(tab, "#lean b") == "22.1"
   expect order(tab) == "HONEY placed | CREAM" and tab.stored(:local, "book") is none
@@ -69,7 +69,9 @@ test "an ordered word that topples the pot isn't ticked, even at the top" {
 test "Sorcerer's words and figures, the dial, the field and Take back show without scrolling" {
   set_time_limit(2m)
   (width, height) = each((1280, 800), (390, 664))
-  tab = open_on(made_for(:entry(:sorcerer), each("", "CLIFF", "CLIFF WIZARD NAIL MAGIC")))
+  tab = open_studio(
+    wheel: made_for(:entry(:sorcerer), each("", "CLIFF", "CLIFF WIZARD NAIL MAGIC"))
+  )
   tab.resize(width, height)
   tab.type("Your word", "headquarters")
   expect tab.count(css(".order small")) == 4 and not tab.overflows_horizontally(css("html"))
@@ -82,7 +84,7 @@ test "Sorcerer's words and figures, the dial, the field and Take back show witho
 
 test "a commission gives three hints, and no more after a reload or in a second tab" {
   set_time_limit(2m)
-  tab = open_on(made_for(:entry(:market), ""))
+  tab = open_studio(wheel: made_for(:entry(:market), ""))
   expect reading(tab, "#allowance") == "3 hints and 1 mend left"
   hints = [("ENCYCLOPEDIA", "2 hints"), ("PHOTOGRAPHER", "1 hint"), ("BUTTERSCOTCH", "no hints")]
   for (word, left) in hints {
@@ -103,7 +105,7 @@ test "a commission gives three hints, and no more after a reload or in a second 
 
 test "a free bowl gives a fourth hint" {
   words = made_for(:entry(:market), "ENCYCLOPEDIA PHOTOGRAPHER BUTTERSCOTCH").words
-  tab = open_on(Recipe { form: :bowl, words, hints: [0, 12, 24] })
+  tab = open_studio(wheel: Recipe { form: :bowl, words, hints: [0, 12, 24] })
   tab.click("Hint")
   expect tab.value("Your word") == "BRILLIANT" and tab.count(css(".order")) == 0
 }
@@ -138,7 +140,7 @@ test "a tab that's behind gets no extra hint or mend, and plays no word on a com
     (breakfast("HONEY"), breakfast(all_but_cream), "Coil it"),
     (Recipe {}, breakfast(all_but_cream), "Coil it"),
   )
-  tab = open_on(shown)
+  tab = open_studio(wheel: shown)
   if button != "Mend it" { tab.type("Your word", "wheel") }
   tab.store(:local, "studio", save_with(newer), is_heard: false)
   tab.click(button)
@@ -152,7 +154,7 @@ test "a tab that's behind gets no extra hint or mend, and plays no word on a com
 
 test "an ordered word that's taken back loses its tick, by eye too" {
   is_by_eye = each(false, true)
-  tab = open_on(Recipe { ..breakfast(""), is_by_eye })
+  tab = open_studio(wheel: Recipe { ..breakfast(""), is_by_eye })
   play(tab, "honey cream")
   tab.click("Take back")
   expect reading(tab, "#height") == "5 of 48 letters" and reading(tab, "#lean b") == "19.5"
@@ -163,7 +165,7 @@ test "an ordered word that's taken back loses its tick, by eye too" {
 
 test "taking back a hasty word lets Breakfast be filled, and leaves no mark" {
   set_time_limit(2m)
-  tab = open_on(breakfast(all_but_cream))
+  tab = open_studio(wheel: breakfast(all_but_cream))
   play(tab, "tilt")
   expect reading(tab, "#height") == "47 of 48 letters"
   expect order(tab) == "HONEY placed | CREAM 22.1 topples"
@@ -180,7 +182,7 @@ test "taking back a hasty word lets Breakfast be filled, and leaves no mark" {
 
 test "taking back gives a commission no fourth hint, even at a height that had one" {
   set_time_limit(2m)
-  tab = open_on(breakfast(""))
+  tab = open_studio(wheel: breakfast(""))
   for (word, left) in [("honey", "2 hints"), ("table", "1 hint"), ("still", "no hints")] {
     play(tab, word)
     tab.click("Hint")
@@ -198,7 +200,7 @@ test "taking back gives a commission no fourth hint, even at a height that had o
 
 test "taking back gives a commission no second mend, and isn't offered in place of one" {
   set_time_limit(2m)
-  tab = open_on(breakfast("HONEY CREAM MUMMY"))
+  tab = open_studio(wheel: breakfast("HONEY CREAM MUMMY"))
   expect tab.texts(css(".ending button")).map(text => Text(text.trim()))
     == ["Mend it", "Start again"]
   tab.click("Mend it")

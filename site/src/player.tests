@@ -1,16 +1,38 @@
 // What the page tests share. Their figures were worked out apart from the page, by trigonometry.
 import json
-import test_tabs { BrowserTab, TestColor, css, open_blank_tab, role }
+import test_tabs { BrowserTab, TestColor, css, open_blank_tab, role, wait }
 import ./recipe { Recipe }
 import ./studio { Studio }
 
-// A test's frames are slow to draw, so there are few of them, and most tests keep the wheel still.
-pub fn open_studio(is_still: Bool = true) -> BrowserTab {
-  tab = open_blank_tab()
+pub type Pointer = mouse | finger
+
+// Opens the page once `after` has passed, with `wheel` already saved. Each time zone has a browser
+// of its own, and other tabs share one. A test's frames are slow to draw, so there are few of them,
+// and most tests keep the wheel still.
+pub fn open_studio(
+  wheel: Recipe? = none,
+  size: (Int, Int)? = none,
+  pointer: Pointer = :mouse,
+  zone: Str? = none,
+  after: Duration = 0s,
+  is_still: Bool = true,
+) -> BrowserTab {
+  tab = open_blank_tab(browser: zone else "tab")
+  if zone is some(name) { tab.set_time_zone(name) }
+  if pointer == :finger { tab.add_touch_screen() }
   tab.set_reduced_motion(is_still)
   tab.set_frame_rate(4)
+  if size is some((width, height)) { tab.resize(width, height) }
+  if wheel is some(recipe) { tab.store(:local, "studio", save_with(recipe)) }
+  wait(after)
   tab.visit("/")
   tab
+}
+
+pub fn save_with(wheel: Recipe) -> Text {
+  var studio = Studio()
+  studio.wheel = wheel
+  json.encode(studio)
 }
 
 pub fn play(tab: BrowserTab, text: Str) {
@@ -41,39 +63,6 @@ pub fn scene_colors(tab: BrowserTab, xs: [Int], ys: [Int]) -> List<TestColor> {
 pub const almost_a_vase =
   "LIP LIFT FIRE TALL LITTLE TILT CLAY WHEEL HAND TURN LUMP STILL RIM WILLOW "
     + "SLOW LILY CENTER LIGHT KILN STEADY WATER EARTH PINCH SOFT SILT COIL"
-
-// Opens the page with these words already on the wheel.
-pub fn open_with(form: Str, text: Str) -> BrowserTab {
-  tab = open_studio()
-  words = json.encode(text.words().list().map(word => Text(word)))
-  tab.store(:local, "studio", "\{\"wheel\": \{\"form\": \"{form}\", \"words\": {words}}}")
-  tab
-}
-
-pub fn save_with(wheel: Recipe) -> Text {
-  var studio = Studio()
-  studio.wheel = wheel
-  json.encode(studio)
-}
-
-pub fn open_on(wheel: Recipe) -> BrowserTab {
-  tab = open_studio()
-  tab.store(:local, "studio", save_with(wheel))
-  tab
-}
-
-pub type Pointer = mouse | finger
-
-pub fn open_sized(wheel: Recipe, width: Int, height: Int, pointer: Pointer) -> BrowserTab {
-  tab = open_blank_tab()
-  if pointer == :finger { tab.add_touch_screen() }
-  tab.set_reduced_motion(true)
-  tab.set_frame_rate(4)
-  tab.resize(width, height)
-  tab.store(:local, "studio", save_with(wheel))
-  tab.visit("/")
-  tab
-}
 
 // Clicks or taps whatever is at this point of the window.
 pub fn press_at(tab: BrowserTab, pointer: Pointer, x: F64, y: F64) {

@@ -1,12 +1,12 @@
 import test_tabs { BrowserTab, becomes_true }
-import ./helpers { breakfast, two_in_6 }
-import ./player { almost_a_vase, open_on, open_with }
+import ./helpers { breakfast, free_pot, two_in_6 }
+import ./player { almost_a_vase, open_studio }
 
 with test_tabs
 
 test "a pot's picture can be saved from the wheel, and is the same from the shelf" {
   set_time_limit(2m)
-  tab = open_with("vase", "{almost_a_vase} GLAZE")
+  tab = open_studio(wheel: free_pot(:vase, "{almost_a_vase} GLAZE"))
   tab.click("Oxblood")
   tab.click("Save a picture")
   expect becomes_true(5s, () => tab.downloads().size == 1)
@@ -33,8 +33,8 @@ test "the picture has the pot's glaze, and spells out even the words that are ro
 
   // BADGER and BARBER weigh the same, letter for letter, and differ only on the far side.
   start = "LEEK SALT HONEY FILL BROTH SPOON MILK SOUP WARM SIP"
-  badger = save_picture(open_with("bowl", "{start} BADGER"))
-  tab = open_with("bowl", "{start} BARBER")
+  badger = save_picture(open_studio(wheel: free_pot(:bowl, "{start} BADGER")))
+  tab = open_studio(wheel: free_pot(:bowl, "{start} BARBER"))
   barber = save_picture(tab)
   tab.click("Cobalt")
   expect barber != badger and save_picture(tab) != barber
@@ -48,5 +48,5 @@ test "the picture tells a free pot from one that filled its commission, and one 
     Recipe { ..filled, commission: none },
     Recipe { ..filled, commission: :entry(:market) },
   ]
-  expect Set.of(recipes.map(recipe => save_picture(open_on(recipe)))).size == 3
+  expect Set.of(recipes.map(recipe => save_picture(open_studio(wheel: recipe)))).size == 3
 }

@@ -1,5 +1,6 @@
 import test_tabs { BrowserTab, becomes_true, css }
-import ./player { almost_a_vase, open_studio, open_with, play, reading }
+import ./helpers { free_pot }
+import ./player { almost_a_vase, open_studio, play, reading }
 
 with test_tabs
 
@@ -14,7 +15,7 @@ fn is_honey(tab: BrowserTab, piece: Str) -> Bool {
 
 test "finished pots go on the shelf, newest first, and only the one that's smashed leaves it" {
   set_time_limit(2m)
-  tab = open_with("bowl", a_bowl.upper_ascii())
+  tab = open_studio(wheel: free_pot(:bowl, a_bowl.upper_ascii()))
   tab.click("Honey")
   tab.click("Shelve it and make another")
   tab.double_click("Start")
@@ -72,14 +73,14 @@ test "an old save opens as it was left, and each shelved pot shows its own words
 test "an unfinished or collapsed pot isn't shelved" {
   (text, buttons): (Str, List<Text>) =
     each((almost_a_vase, ["New pot", "Start", "Scrap it"]), ("MAMMOTH", ["New pot", "Start"]))
-  tab = open_with("vase", text)
+  tab = open_studio(wheel: free_pot(:vase, text))
   for button in buttons { tab.click(button) }
   expect reading(tab, "#height") == "0 of 120 letters"
   expect tab.is_visible("A finished pot comes here when you start the next one.")
 }
 
 test "two tabs that both start a new pot shelve the finished one just once" {
-  first = open_with("bowl", a_bowl.upper_ascii())
+  first = open_studio(wheel: free_pot(:bowl, a_bowl.upper_ascii()))
   second = open_studio()
   for tab in [first, second] { tab.click("New pot") }
   for tab in [first, second] { tab.click("Start") }
@@ -88,7 +89,7 @@ test "two tabs that both start a new pot shelve the finished one just once" {
 
 test "a yes to smashing a pot that has already gone doesn't smash the next one" {
   set_time_limit(2m)
-  first = open_with("bowl", a_bowl.upper_ascii())
+  first = open_studio(wheel: free_pot(:bowl, a_bowl.upper_ascii()))
   first.click("New pot")
   first.click("Start")
   second = open_studio()

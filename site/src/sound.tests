@@ -1,6 +1,7 @@
 import test_tabs
 import ./examples { example }
-import ./player { almost_a_vase, open_studio, open_with, play }
+import ./helpers { free_pot }
+import ./player { almost_a_vase, open_studio, play }
 
 // It holds the notes that have been played since it was last hushed.
 shared type FakeSpeaker { notes: List<Note> = [] }
@@ -22,7 +23,7 @@ test "each letter sounds in turn, and heavier ones are lower" {
 test "a finished pot ends on rising notes, and a collapsed one on falling notes" {
   (word, ending): (Text, List<F64>) =
     each(("glaze", [392.0, 523.3, 659.3, 784.0, 1046.5]), ("mammoth", [147.0, 123.0, 98.0, 73.0]))
-  play(open_with("vase", almost_a_vase), word)
+  play(open_studio(wheel: free_pot(:vase, almost_a_vase)), word)
   expect Speaker.notes[word.size..].map(note => note.pitch) == ending
 }
 
@@ -37,7 +38,7 @@ test "a word that's played with the sound off is silent" {
 }
 
 test "turning the sound off cuts a fanfare short" {
-  tab = open_with("vase", almost_a_vase)
+  tab = open_studio(wheel: free_pot(:vase, almost_a_vase))
   play(tab, "glaze")
   expect Speaker.notes.size == 10
   tab.click("Sound")
@@ -48,7 +49,7 @@ type Step = play_a_word | toggle_here | toggle_elsewhere
 
 test "nothing sounds while the button says that the sound is off, however it came to" {
   set_time_limit(2m)
-  tab = open_with("bowl", "")
+  tab = open_studio(wheel: free_pot(:bowl, ""))
   var is_wanted = true, unplayed = example(:bowl).words.reversed()
   for first in Step.all {
     for step in Step.all.flat_map(second => [first, second]) {

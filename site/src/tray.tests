@@ -1,6 +1,6 @@
-import test_tabs { css, open_blank_tab }
-import ./helpers { plain_lean }
-import ./player { open_studio, open_with, play, reading }
+import test_tabs { css }
+import ./helpers { free_pot, plain_lean }
+import ./player { open_studio, play, reading }
 
 with test_tabs
 
@@ -24,7 +24,7 @@ test "Other words deals again, and leaves the pot alone" {
 }
 
 test "every tray has a way on, even where only ten words would leave the pot standing" {
-  tab = open_with("vase", "HAS SCULPT YOUR DANDELION")
+  tab = open_studio(wheel: free_pot(:vase, "HAS SCULPT YOUR DANDELION"))
   var has_lacked_the_hint = false
   for _ in 0..8 {
     tray = tab.texts(css(".tray button")).map(text => text.words().list().join(""))
@@ -50,7 +50,7 @@ test "the hint is the word that leaves the smallest lean, and Enter plays it" {
 // The proofs are about the source, and this is the page's own JavaScript.
 test "a game played by hints alone is the one that trigonometry gives" {
   set_time_limit(2m)
-  tab = open_with("bowl", "LIP")
+  tab = open_studio(wheel: free_pot(:bowl, "LIP"))
   hints = [
     ("WATERCOLOR", "1.0"), ("PHOTOGRAPHER", "1.9"), ("BUTTERSCOTCH", "0.6"),
     ("ENCYCLOPEDIA", "1.8"),
@@ -66,22 +66,13 @@ test "a game played by hints alone is the one that trigonometry gives" {
 }
 
 test "on a touch screen, a hint doesn't bring up the keyboard" {
-  tab = open_blank_tab()
-  tab.add_touch_screen()
-  tab.set_reduced_motion(true)
-  tab.set_frame_rate(4)
-  tab.visit("/")
+  tab = open_studio(pointer: :finger)
   tab.tap("Hint")
   expect tab.value("Your word") == "ENCYCLOPEDIA" and not tab.is_focused("Your word")
 }
 
 test "on a phone, one tap on Other words deals again while completions show" {
-  tab = open_blank_tab()
-  tab.add_touch_screen()
-  tab.set_reduced_motion(true)
-  tab.set_frame_rate(4)
-  tab.resize(390, 664)
-  tab.visit("/")
+  tab = open_studio(size: (390, 664), pointer: :finger)
   tab.type("Your word", "st")
   completions = tab.bounding_box(css("[role=listbox]"))
   for option in tab.bounding_boxes(css("[role=option]")) {

@@ -1,5 +1,6 @@
 import test_tabs { BrowserTab, TestColor, css, wait }
-import ./player { almost_a_vase, open_studio, open_with, play, reading, scene_colors }
+import ./helpers { free_pot }
+import ./player { almost_a_vase, open_studio, play, reading, scene_colors }
 
 with test_tabs
 
@@ -45,7 +46,7 @@ test "the wheel spins, but for those who prefer stillness it only turns when it'
 }
 
 test "the keyboard can turn a pot that's standing still" {
-  tab = open_with("vase", "CLAY KILN WHEEL")
+  tab = open_studio(wheel: free_pot(:vase, "CLAY KILN WHEEL"))
   wait(1s)
   front = wall(tab)
   tab.press_in("New pot", "tab")
@@ -62,7 +63,9 @@ fn has_wide_number_in_front(tab: BrowserTab) -> Bool {
 
 test "at every stage, each arrow key takes the wheel all the way round, a position at a time" {
   set_time_limit(2m)
-  tab = open_with("vase", each("CLAY KILN", "CLAY WHEEL", "{almost_a_vase} GLAZE"))
+  tab = open_studio(
+    wheel: free_pot(:vase, each("CLAY KILN", "CLAY WHEEL", "{almost_a_vase} GLAZE"))
+  )
   tab.press_in("New pot", "tab")
 
   // Position 4 starts in front.
@@ -78,7 +81,7 @@ test "at every stage, each arrow key takes the wheel all the way round, a positi
 }
 
 test "a collapsed pot slumps, and stands again when it's mended" {
-  tab = open_with("vase", "{almost_a_vase} MAMMOTH")
+  tab = open_studio(wheel: free_pot(:vase, "{almost_a_vase} MAMMOTH"))
   wait(1s)
   expect has_clay_at(tab, 500) and not has_clay_at(tab, 250)
   tab.click("Mend it")
@@ -96,10 +99,10 @@ test "the pot shows its own letters" {
   set_time_limit(2m)
 
   // D and N weigh the same, so only the lettering tells these pots apart.
-  tab = open_with("bowl", "LEAD")
+  tab = open_studio(wheel: free_pot(:bowl, "LEAD"))
   with_d = first_turn(tab)
-  expect first_turn(open_with("bowl", "LEAD")) == with_d
-  expect first_turn(open_with("bowl", "LEAN")) != with_d
+  expect first_turn(open_studio(wheel: free_pot(:bowl, "LEAD"))) == with_d
+  expect first_turn(open_studio(wheel: free_pot(:bowl, "LEAN"))) != with_d
 }
 
 // A line of points across the front of the second turn, where its fourth letter is.
@@ -112,14 +115,14 @@ test "a later word's letters are on the pot too, each in its own place" {
   set_time_limit(2m)
 
   // N and R weigh the same, and each is its pot's sixteenth letter.
-  with_n = second_turn(open_with("bowl", "LIP LIFT CLAY CHAIN"))
-  expect second_turn(open_with("bowl", "LIP LIFT CLAY CHAIN")) == with_n
-  expect second_turn(open_with("bowl", "LIP LIFT CLAY CHAIR")) != with_n
+  with_n = second_turn(open_studio(wheel: free_pot(:bowl, "LIP LIFT CLAY CHAIN")))
+  expect second_turn(open_studio(wheel: free_pot(:bowl, "LIP LIFT CLAY CHAIN"))) == with_n
+  expect second_turn(open_studio(wheel: free_pot(:bowl, "LIP LIFT CLAY CHAIR"))) != with_n
 }
 
 test "the word that's being tried floats where it would be laid" {
   set_time_limit(2m)
-  tab = open_with("bowl", "LIP LIFT CLAY")
+  tab = open_studio(wheel: free_pot(:bowl, "LIP LIFT CLAY"))
   (bare, foot) = (second_turn(tab), first_turn(tab))
   tab.type("Your word", "chain")
   expect second_turn(tab) != bare and first_turn(tab) == foot
@@ -127,7 +130,7 @@ test "the word that's being tried floats where it would be laid" {
 
 test "each of WHEELBARROW's eleven letters is inked on a bead of its own" {
   set_time_limit(2m)
-  tab = open_with("vase", "LIP LIFT FIRE TALL LITTLE TILT CLAY WHEEL HAND TURN")
+  tab = open_studio(wheel: free_pot(:vase, "LIP LIFT FIRE TALL LITTLE TILT CLAY WHEEL HAND TURN"))
   tab.resize(1280, 800)
   tab.type("Your word", "wheelbarrow")
   wait(1s)
@@ -146,7 +149,7 @@ test "each of WHEELBARROW's eleven letters is inked on a bead of its own" {
 
 test "a mend leaves a seam of gold" {
   set_time_limit(2m)
-  tab = open_with("vase", "LIP MAMMOTH")
+  tab = open_studio(wheel: free_pot(:vase, "LIP MAMMOTH"))
   expect not first_turn(tab).any(is_gold)
   tab.click("Mend it")
   play(tab, "lift")
@@ -155,7 +158,7 @@ test "a mend leaves a seam of gold" {
 
 test "a seam stays until the word that it ends is taken back" {
   set_time_limit(2m)
-  tab = open_with("vase", "LIP LIFT MUMMY")
+  tab = open_studio(wheel: free_pot(:vase, "LIP LIFT MUMMY"))
   tab.click("Mend it")
   play(tab, "fire")
 
@@ -177,7 +180,7 @@ fn seam_line(tab: BrowserTab) -> List<TestColor> {
 
 test "a pot looks just as it did before the word that's taken back" {
   set_time_limit(2m)
-  tab = open_with("vase", "LIP LIFT FIRE")
+  tab = open_studio(wheel: free_pot(:vase, "LIP LIFT FIRE"))
   before = first_turn(tab) + second_turn(tab)
   play(tab, "tall")
   expect first_turn(tab) + second_turn(tab) != before
