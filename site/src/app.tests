@@ -1,6 +1,6 @@
 import test_tabs { BrowserTab, css }
-import ./helpers { all_but_cream, free_pot, made_for, wordiest_pot }
-import ./player { Pointer, almost_a_vase, open_studio, play, reading }
+import ./helpers { all_but_cream, almost_a_vase, free_pot, made_for, wordiest_pot }
+import ./player { Pointer, is_in_window, open_studio, play, reading }
 import ./recipe { Recipe }
 
 with test_tabs
@@ -43,10 +43,9 @@ test "a newcomer sees the goal without scrolling, on a phone too" {
   tab.resize(width, height)
   expect tab.is_visible("Coil words to the top, and keep the arrow inside the red circle.")
   goal = tab.bounding_box(css("#goal"))
-  expect goal.x >= 0.0 and goal.x + goal.width <= F64(width)
-  expect goal.y >= 0.0 and goal.y + goal.height <= tab.bounding_box(css("main")).y
-  field = tab.bounding_box("Your word")
-  expect field.y + field.height <= F64(height)
+  expect is_in_window(goal, width, height)
+  expect goal.y + goal.height <= tab.bounding_box(css("main")).y
+  expect is_in_window(tab.bounding_box("Your word"), width, height)
 }
 
 // Scrolls once, to the dial, and expects to see all that a word is chosen by, with no overlap.
@@ -57,8 +56,7 @@ fn expect_all_in_view(tab: BrowserTab, width: Int, height: Int) {
   parts = "#dial, #lean, #height, .order li, #outlook, #verdict, #word, form > button"
   boxes = tab.bounding_boxes(css(parts))
   for index, box in boxes {
-    expect box.x >= 0.0 and box.x + box.width <= F64(width)
-    expect box.y >= 0.0 and box.y + box.height <= F64(height)
+    expect is_in_window(box, width, height)
     expect not boxes[..index].any(other => other.overlaps(box))
   }
 }
@@ -106,8 +104,7 @@ test "a newcomer sees that there are commissions, and How to play explains them"
   (width, height) = each((320, 568), (390, 664), (600, 800), (1280, 800))
   tab = open_studio()
   tab.resize(width, height)
-  button = tab.bounding_box("Commissions")
-  expect button.x + button.width <= F64(width) and button.y + button.height <= F64(height)
+  expect is_in_window(tab.bounding_box("Commissions"), width, height)
   tab.click("Commissions")
   expect tab.is_visible("Or take a commission")
   tab.click("Cancel")

@@ -1,7 +1,7 @@
 import test_tabs { BrowserTab, css, role }
 import ./examples { example }
-import ./helpers { all_but_cream, breakfast, free_pot, made_for, wordiest_pot }
-import ./player { Pointer, open_studio, play, press_at, reading, save_with }
+import ./helpers { all_but_cream, breakfast, free_pot, made_for, start_of, wordiest_pot }
+import ./player { Pointer, is_in_window, open_studio, play, press_at, reading, save_with }
 import ./recipe { Recipe }
 
 with test_tabs
@@ -108,7 +108,7 @@ test "in a short window, the completions still open below the field" {
 test "the completions leave Other words and Hint in view, and one click on either works" {
   set_time_limit(2m)
   (width, height) = each((1280, 800), (390, 664), (320, 664))
-  tab = open_studio(wheel: free_pot(:vase, "LIP LIFT FIRE TALL LITTLE TILT CLAY WHEEL HAND TURN"))
+  tab = open_studio(wheel: free_pot(:vase, start_of(:vase, 10)))
   tab.resize(width, height)
 
   // The completions of CON are too long for a phone, so there they scroll.
@@ -116,7 +116,7 @@ test "the completions leave Other words and Hint in view, and one click on eithe
     tab.type("Your word", start)
     expect tab.count(role(:option)) > 1
     (completions, box) = (tab.bounding_box(css("[role=listbox]")), tab.bounding_box(button))
-    expect not completions.overlaps(box) and box.y + box.height <= F64(height)
+    expect not completions.overlaps(box) and is_in_window(box, width, height)
 
     before = tab.texts(css(".tray button"))
     tab.point_at(button, box.width / 2.0, box.height / 2.0)

@@ -1,8 +1,8 @@
 import test_tabs { BrowserTab, css, role, wait }
-import ./helpers { all_but_cream, breakfast, free_pot, three_in_8, two_in_6, two_in_8 }
-import ./player {
-  Pointer, almost_a_vase, bests, choose_new, open_studio, play, press_at, reading, scene_colors,
+import ./helpers {
+  all_but_cream, almost_a_vase, breakfast, free_pot, three_in_8, two_in_6, two_in_8,
 }
+import ./player { Pointer, bests, choose_new, open_studio, play, press_at, reading, scene_colors }
 import ./recipe { Recipe }
 
 with test_tabs

@@ -1,7 +1,7 @@
 import test_tabs { css, role }
 import ./examples { example }
-import ./helpers { free_pot }
-import ./player { almost_a_vase, choose_new, open_studio, reading, save_with }
+import ./helpers { almost_a_vase, free_pot }
+import ./player { choose_new, open_studio, reading, save_with }
 
 with test_tabs
 

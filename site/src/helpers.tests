@@ -24,9 +24,22 @@ pub fn made_for(commission: Commission, text: Str) -> Recipe {
 
 pub fn breakfast(text: Str) -> Recipe { made_for(:entry(:breakfast), text) }
 
+// The first words of a form's example.
+pub fn start_of(form: Form, count: Int) -> Text { example(form).words[..count].join(" ") }
+
+pub fn all_but_last(form: Form) -> Text { start_of(form, example(form).words.size - 1) }
+
+pub const a_bowl = example(:bowl).words.join(" ")
+
+// These come to 116 letters, and GLAZE finishes the vase.
+pub const almost_a_vase = all_but_last(:vase)
+
+// GRANDMOTHER then fills Breakfast, as `two_in_6`.
+pub const all_but_grandmother = "HONEY CREAM EVERYTHING CONVERSATION OLIVE"
+
 // Each of these fills Breakfast. They're named for their stars and their words.
 pub const two_in_8 = "HONEY CREAM APT BUTTERCUP PAY DRIZZLE TRILL HUMMINGBIRD"
-pub const two_in_6 = "HONEY CREAM EVERYTHING CONVERSATION OLIVE GRANDMOTHER"
+pub const two_in_6 = "{all_but_grandmother} GRANDMOTHER"
 pub const three_in_8 = "HONEY CREAM FILL UTILITY ICY JELLYFISH CATERPILLAR REFRIGERATOR"
 
 // These come to 43 letters. CREAM then fills Breakfast, and WHEEL finishes the bowl without it.
@@ -34,8 +47,7 @@ pub const all_but_cream = "HONEY TABLE STILL LIGHT SPOON FIRE SILT BUTTER SOFT"
 
 // With HEADQUARTERS in hand, this has the longest warning and the longest verdict that there are.
 pub fn wordiest_pot() -> Recipe {
-  words = example(:bottle).words
-  Recipe { ..made_for(:entry(:sorcerer), words[..words.size - 1].join(" ")), is_by_eye: true }
+  Recipe { ..made_for(:entry(:sorcerer), all_but_last(:bottle)), is_by_eye: true }
 }
 
 // The size of the lean by plain trigonometry, with its own copy of the weights from A to Z.

@@ -1,8 +1,10 @@
 import json
 import test_tabs { BrowserTab, css, role, wait }
 import ./book { Book }
-import ./helpers { breakfast, free_pot, made_for, two_in_6, two_in_8 }
-import ./player { almost_a_vase, bests, choose_new, open_studio, play, reading, save_with }
+import ./helpers {
+  all_but_grandmother, almost_a_vase, breakfast, free_pot, made_for, two_in_6, two_in_8,
+}
+import ./player { bests, choose_new, is_in_window, open_studio, play, reading, save_with }
 import ./recipe { Recipe }
 import ./studio { Studio }
 
@@ -130,7 +132,7 @@ test "starting a commission asks before it scraps a pot, as any start does" {
 }
 
 test "a best outlasts an older page's save, and a studio that can't be read" {
-  tab = open_studio(wheel: breakfast(two_in_6.replace(" GRANDMOTHER", "")))
+  tab = open_studio(wheel: breakfast(all_but_grandmother))
   play(tab, "grandmother")
   tab.store(:local, "studio", each(`{"wheel": {"words": ["CLAY"]}}`, "\{"))
   tab.reload()
@@ -145,7 +147,7 @@ test "a filling that was saved without the book still counts" {
 }
 
 test "a best that there was no room for is saved when its pot is shelved" {
-  tab = open_studio(wheel: breakfast(two_in_6.replace(" GRANDMOTHER", "")))
+  tab = open_studio(wheel: breakfast(all_but_grandmother))
   tab.set_storage_full(true)
   play(tab, "grandmother")
   tab.set_storage_full(false)
@@ -161,7 +163,7 @@ fn smash_first_bowl(tab: BrowserTab) {
 
 test "a best whose pot was shelved with no room is kept by the next save, even a smash" {
   set_time_limit(2m)
-  tab = open_studio(wheel: breakfast(two_in_6.replace(" GRANDMOTHER", "")))
+  tab = open_studio(wheel: breakfast(all_but_grandmother))
   tab.set_storage_full(true)
   play(tab, "grandmother")
   choose_new(tab, "Vase")
@@ -212,7 +214,7 @@ test "wherever its pot has gone, a best is in the first save of any kind that th
     ("shelve smash MAMMOTH", "mend"),
     ("shelve smash ENCYCLOPEDIA", "scrap"),
   )
-  tab = open_studio(wheel: breakfast(two_in_6.replace(" GRANDMOTHER", "")))
+  tab = open_studio(wheel: breakfast(all_but_grandmother))
   tab.set_storage_full(true)
   act(tab, "GRANDMOTHER {without_room}")
   expect stored_bests(tab) == [none, none]
@@ -223,7 +225,7 @@ test "wherever its pot has gone, a best is in the first save of any kind that th
 
 test "a best that's waiting for room outlasts another tab's save of the book, which is kept too" {
   set_time_limit(2m)
-  tab = open_studio(wheel: breakfast(two_in_6.replace(" GRANDMOTHER", "")))
+  tab = open_studio(wheel: breakfast(all_but_grandmother))
   tab.set_storage_full(true)
   act(tab, "GRANDMOTHER shelve smash")
   tab.set_storage_full(false)
@@ -299,12 +301,12 @@ test "a pot that only ties with a best that came back from the shelf isn't a new
 
 test "on a phone, the book leaves Start, its warning and the switch in view" {
   tab = open_studio(wheel: free_pot(:vase, "CLAY"))
-  tab.resize(each(320, 390), 568)
+  width = each(320, 390)
+  tab.resize(width, 568)
   tab.click("New pot")
   expect not tab.overflows_horizontally(css("dialog"))
   for target in ["Start", css("dialog .warning"), role(:switch)] {
-    box = tab.bounding_box(target)
-    expect box.y >= 0.0 and box.y + box.height <= 568.0
+    expect is_in_window(tab.bounding_box(target), width, 568)
   }
 }
 
@@ -314,7 +316,8 @@ test "on a phone, the commission that Start would begin is in view, and is never
   tab.click("New pot")
   chosen = tab.bounding_box(css(":checked"))
   expect tab.is_checked(role(:radio, "Market"))
-  expect chosen.y >= 0.0 and chosen.y + chosen.height <= tab.bounding_box(css(".pinned")).y
+  expect is_in_window(chosen, 390, 568)
+  expect chosen.y + chosen.height <= tab.bounding_box(css(".pinned")).y
   tab.click("Cancel")
 
   tab.store(:local, "studio", save_with(made_for(:entry(:sorcerer), "")))

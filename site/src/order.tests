@@ -1,6 +1,6 @@
 import test_tabs { css }
 import ./helpers { all_but_cream, breakfast, made_for }
-import ./player { choose_new, open_studio, order, play, reading, save_with }
+import ./player { choose_new, is_in_window, open_studio, order, play, reading, save_with }
 import ./recipe { Recipe }
 
 with test_tabs
@@ -77,8 +77,7 @@ test "Sorcerer's words and figures, the dial, the field and Take back show witho
   expect tab.count(css(".order small")) == 4 and not tab.overflows_horizontally(css("html"))
   expect tab.has_text(css(".take-back"), "Take back")
   for box in tab.bounding_boxes(css(".order b, .order small, #dial, #word, .take-back")) {
-    expect box.x >= 0.0 and box.x + box.width <= F64(width)
-    expect box.y >= 0.0 and box.y + box.height <= F64(height)
+    expect is_in_window(box, width, height)
   }
 }
 

@@ -1,6 +1,6 @@
 // What the page tests share. Their figures were worked out apart from the page, by trigonometry.
 import json
-import test_tabs { BrowserTab, TestColor, css, open_blank_tab, role, wait }
+import test_tabs { BoundingBox, BrowserTab, TestColor, css, open_blank_tab, role, wait }
 import ./recipe { Recipe }
 import ./studio { Studio }
 
@@ -59,10 +59,12 @@ pub fn scene_colors(tab: BrowserTab, xs: [Int], ys: [Int]) -> List<TestColor> {
   colors
 }
 
-// These come to 116 letters, and GLAZE finishes the vase.
-pub const almost_a_vase =
-  "LIP LIFT FIRE TALL LITTLE TILT CLAY WHEEL HAND TURN LUMP STILL RIM WILLOW "
-    + "SLOW LILY CENTER LIGHT KILN STEADY WATER EARTH PINCH SOFT SILT COIL"
+pub fn is_in_window(box: BoundingBox, width: Int, height: Int) -> Bool {
+  box.x >= 0.0
+    and box.y >= 0.0
+    and box.x + box.width <= F64(width)
+    and box.y + box.height <= F64(height)
+}
 
 // Clicks or taps whatever is at this point of the window.
 pub fn press_at(tab: BrowserTab, pointer: Pointer, x: F64, y: F64) {

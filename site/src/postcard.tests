@@ -1,6 +1,6 @@
 import test_tabs { BrowserTab, becomes_true }
-import ./helpers { breakfast, free_pot, two_in_6 }
-import ./player { almost_a_vase, open_studio }
+import ./helpers { all_but_last, almost_a_vase, breakfast, free_pot, two_in_6 }
+import ./player { open_studio }
 
 with test_tabs
 
@@ -32,7 +32,7 @@ test "the picture has the pot's glaze, and spells out even the words that are ro
   set_time_limit(2m)
 
   // BADGER and BARBER weigh the same, letter for letter, and differ only on the far side.
-  start = "LEEK SALT HONEY FILL BROTH SPOON MILK SOUP WARM SIP"
+  start = all_but_last(:bowl)
   badger = save_picture(open_studio(wheel: free_pot(:bowl, "{start} BADGER")))
   tab = open_studio(wheel: free_pot(:bowl, "{start} BARBER"))
   barber = save_picture(tab)

@@ -1,10 +1,8 @@
 import test_tabs { BrowserTab, becomes_true, css }
-import ./helpers { free_pot }
-import ./player { almost_a_vase, open_studio, play, reading }
+import ./helpers { a_bowl, almost_a_vase, free_pot }
+import ./player { open_studio, play, reading }
 
 with test_tabs
-
-const a_bowl = "leek salt honey fill broth spoon milk soup warm sip lentil"
 
 fn is_honey(tab: BrowserTab, piece: Str) -> Bool {
   picture = css("{piece} canvas")
@@ -15,7 +13,7 @@ fn is_honey(tab: BrowserTab, piece: Str) -> Bool {
 
 test "finished pots go on the shelf, newest first, and only the one that's smashed leaves it" {
   set_time_limit(2m)
-  tab = open_studio(wheel: free_pot(:bowl, a_bowl.upper_ascii()))
+  tab = open_studio(wheel: free_pot(:bowl, a_bowl))
   tab.click("Honey")
   tab.click("Shelve it and make another")
   tab.double_click("Start")
@@ -80,7 +78,7 @@ test "an unfinished or collapsed pot isn't shelved" {
 }
 
 test "two tabs that both start a new pot shelve the finished one just once" {
-  first = open_studio(wheel: free_pot(:bowl, a_bowl.upper_ascii()))
+  first = open_studio(wheel: free_pot(:bowl, a_bowl))
   second = open_studio()
   for tab in [first, second] { tab.click("New pot") }
   for tab in [first, second] { tab.click("Start") }
@@ -89,7 +87,7 @@ test "two tabs that both start a new pot shelve the finished one just once" {
 
 test "a yes to smashing a pot that has already gone doesn't smash the next one" {
   set_time_limit(2m)
-  first = open_studio(wheel: free_pot(:bowl, a_bowl.upper_ascii()))
+  first = open_studio(wheel: free_pot(:bowl, a_bowl))
   first.click("New pot")
   first.click("Start")
   second = open_studio()

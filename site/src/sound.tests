@@ -1,7 +1,7 @@
 import test_tabs
 import ./examples { example }
-import ./helpers { free_pot }
-import ./player { almost_a_vase, open_studio, play }
+import ./helpers { almost_a_vase, free_pot }
+import ./player { open_studio, play }
 
 // It holds the notes that have been played since it was last hushed.
 shared type FakeSpeaker { notes: List<Note> = [] }

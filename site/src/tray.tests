@@ -1,6 +1,6 @@
 import test_tabs { css }
 import ./helpers { free_pot, plain_lean }
-import ./player { open_studio, play, reading }
+import ./player { is_in_window, open_studio, play, reading }
 
 with test_tabs
 
@@ -81,7 +81,7 @@ test "on a phone, one tap on Other words deals again while completions show" {
 
   for button in ["Other words", "Hint"] {
     box = tab.bounding_box(button)
-    expect not box.overlaps(completions) and box.y + box.height <= 664.0
+    expect not box.overlaps(completions) and is_in_window(box, 390, 664)
   }
 
   before = tab.texts(css(".tray button"))

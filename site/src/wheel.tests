@@ -1,6 +1,6 @@
 import test_tabs { BrowserTab, TestColor, css, wait }
-import ./helpers { free_pot }
-import ./player { almost_a_vase, open_studio, play, reading, scene_colors }
+import ./helpers { almost_a_vase, free_pot, start_of }
+import ./player { open_studio, play, reading, scene_colors }
 
 with test_tabs
 
@@ -16,7 +16,7 @@ test "the pot rises with its words" {
   tab = open_studio()
   wait(1s)
   expect not has_clay_at(tab, 440)
-  play(tab, "lip lift fire tall little tilt clay wheel hand")
+  play(tab, start_of(:vase, 9))
   wait(5s)
   expect has_clay_at(tab, 440) and not has_clay_at(tab, 300)
 }
@@ -130,7 +130,7 @@ test "the word that's being tried floats where it would be laid" {
 
 test "each of WHEELBARROW's eleven letters is inked on a bead of its own" {
   set_time_limit(2m)
-  tab = open_studio(wheel: free_pot(:vase, "LIP LIFT FIRE TALL LITTLE TILT CLAY WHEEL HAND TURN"))
+  tab = open_studio(wheel: free_pot(:vase, start_of(:vase, 10)))
   tab.resize(1280, 800)
   tab.type("Your word", "wheelbarrow")
   wait(1s)
