@@ -1,7 +1,6 @@
 import test_tabs { BrowserTab, css, role }
-import ./examples { example }
-import ./helpers { all_but_cream, breakfast, free_pot, made_for, start_of, wordiest_pot }
-import ./player { Pointer, is_in_window, open_studio, play, press_at, reading, save_with }
+import ./helpers { all_but_cream, breakfast, free_pot, made_for, start_of }
+import ./player { Pointer, is_in_window, open_studio, play, reading }
 import ./recipe { Recipe }
 
 with test_tabs
@@ -241,144 +240,4 @@ test "the verdict is about the pot that's there now, whatever was entered before
     expect reading(tab, "#verdict") == reading(fresh, "#verdict")
     fresh.close()
   }
-}
-
-test "Take back puts the last word in hand, in place of what was there, and it's unused again" {
-  tab = open_studio()
-  play(tab, "lip lift fire")
-  tab.type("Your word", "CLA")
-  tab.click("Take back")
-  expect reading(tab, "#height") == "7 of 120 letters" and reading(tab, "#lean b") == "8.4"
-  expect reading(tab, "#advice").ends_with("The next word starts at 8.")
-  expect tab.value("Your word") == "FIRE" and tab.is_focused("Your word")
-  expect reading(tab, "#verdict") == "FIRE would steady it to 4.2."
-  play(tab, "tall fire")
-  expect reading(tab, "#height") == "15 of 120 letters" and reading(tab, "#lean b") == "6.6"
-}
-
-test "each press takes one more word, down to the bare wheel, and is saved" {
-  set_time_limit(2m)
-  tab = open_studio()
-  expect tab.is_disabled("Take back")
-  play(tab, "lip lift fire")
-  tab.reload()
-
-  // The keyboard stays on the button, so that a second Enter doesn't play the word again.
-  tab.focus("Take back")
-  for (letters, lean, word) in [(7, "8.4", "FIRE"), (3, "6.3", "LIFT"), (0, "0.0", "LIP")] {
-    tab.press("enter")
-    expect reading(tab, "#height") == "{letters} of 120 letters" and reading(tab, "#lean b") == lean
-    expect tab.value("Your word") == word
-  }
-
-  expect tab.is_disabled("Take back")
-  tab.reload()
-  expect reading(tab, "#height") == "0 of 120 letters" and tab.is_disabled("Take back")
-}
-
-test "on any pot, each key on Take back takes one word, and none is played once it's bare" {
-  set_time_limit(2m)
-  wheel = each(
-    Recipe { words: ["MAMMOTH"] },
-    Recipe { words: ["LIP", "LIFT", "MUMMY"] },
-    Recipe { words: ["LIP", "LIFT"] },
-    breakfast("HONEY CREAM"),
-  )
-  key = each("enter", "space")
-  tab = open_studio(wheel: wheel)
-  tab.focus("Take back")
-  for presses in 1..=wheel.words.size + 2 {
-    tab.press(key)
-    kept = max(wheel.words.size - presses, 0)
-    expect reading(tab, "#height b") == "{wheel.words[..kept].join("").size}"
-    expect tab.value("Your word") == wheel.words[kept]
-    if kept > 0 { expect tab.is_focused("Take back") }
-  }
-}
-
-test "on any pot and any screen, Take back stays where it is, whatever the page says above it" {
-  set_time_limit(4m)
-  wheel = each(
-    Recipe { words: ["LIP", "LIFT", "FIRE", "TALL", "MUMMY"] },
-    Recipe { words: ["LIP", "CONSTRUCTION", "LIFT", "MAMMOTH"] },
-    wordiest_pot(),
-  )
-  pointer = each(Pointer.mouse, Pointer.finger)
-  tab = open_studio(wheel: wheel, size: (1280, 800), pointer: pointer)
-  windows = [
-    (320, 664), (360, 664), (390, 664), (560, 900), (568, 480), (736, 480), (940, 900), (1280, 800),
-  ]
-  for (width, height) in windows {
-    tab.resize(width, height)
-    tab.store(:local, "studio", save_with(wheel))
-    if wheel.commission is not none {
-      tab.type("Your word", "headquarters")
-      expect reading(tab, "#outlook").ends_with("leave out WIZARD, MAGIC, THUNDER and STORM.")
-    }
-
-    box = tab.bounding_box("Take back")
-    for presses in 1..=3 {
-      press_at(tab, pointer, box.x + box.width / 2.0, box.y + box.height / 2.0)
-      expect tab.value("Your word") == wheel.words[wheel.words.size - presses]
-      expect tab.bounding_box("Take back") == box
-    }
-  }
-}
-
-test "Take back stays where it is when the page is scrolled down, and the tray loses a row" {
-  set_time_limit(2m)
-  (width, height) = each((960, 540), (375, 553))
-  words = example(:vase).words[..10]
-  tab = open_studio(wheel: Recipe { words }, size: (width, height))
-  for _ in words {
-    tab.scroll_by(css("html"), 0.0, tab.bounding_box("Take back").y.floor())
-    box = tab.bounding_box("Take back")
-    press_at(tab, :mouse, box.x + box.width / 2.0, box.y + box.height / 2.0)
-    expect tab.bounding_box("Take back") == box
-  }
-
-  expect reading(tab, "#height") == "0 of 120 letters"
-}
-
-test "a word from an old save can be taken back, to a lean that's exactly on the limit" {
-  tab = open_studio()
-  old_save = """
-    \{"wheel": \{"form": "vase", "words": ["BID", "TONIC", "HAND"], "glaze": "celadon",
-      "is_by_eye": false, "hints": [], "mends": [], "commission": null},
-     "shelf": [], "shelved_count": 0}
-    """
-  tab.store(:local, "studio", old_save)
-  tab.reload()
-  tab.click("Take back")
-  expect reading(tab, "#height") == "8 of 120 letters" and reading(tab, "#lean b") == "15.0"
-  tab.type("Your word", "lip")
-  expect reading(tab, "#verdict") == "LIP would steady it to 8.7."
-  tab.press("enter")
-  expect reading(tab, "#lean b") == "8.7"
-}
-
-test "Take back, in a tab that has missed a save, only catches up" {
-  set_time_limit(2m)
-  tab = open_studio(wheel: free_pot(:vase, "LIP LIFT"))
-  tab.type("Your word", "CLA")
-  tab.store(:local, "studio", save_with(Recipe { words: ["LIP", "LIFT", "FIRE"] }), is_heard: false)
-  tab.click("Take back")
-  expect reading(tab, "#height") == "11 of 120 letters" and tab.value("Your word") == "CLA"
-  expect tab.has_text(css("body"), "The pot has changed in another tab")
-  tab.click("Take back")
-  expect reading(tab, "#height") == "7 of 120 letters" and tab.value("Your word") == "FIRE"
-
-  // Nor does it take a word off a pot that has been finished meanwhile.
-  tab.store(:local, "studio", save_with(example(:bowl)), is_heard: false)
-  tab.click("Take back")
-  expect tab.stored(:local, "studio") == save_with(example(:bowl))
-}
-
-test "two tabs take turns taking words back, and each holds the one that it took" {
-  first = open_studio(wheel: free_pot(:vase, "LIP LIFT FIRE"))
-  second = open_studio()
-  first.click("Take back")
-  second.click("Take back")
-  expect first.value("Your word") == "FIRE" and second.value("Your word") == "LIFT"
-  for tab in [first, second] { expect reading(tab, "#height") == "3 of 120 letters" }
 }

@@ -2,8 +2,7 @@ import test_tabs { BrowserTab, css, role, wait }
 import ./helpers {
   all_but_cream, almost_a_vase, breakfast, free_pot, three_in_8, two_in_6, two_in_8,
 }
-import ./player { Pointer, bests, choose_new, open_studio, play, press_at, reading, scene_colors }
-import ./recipe { Recipe }
+import ./player { bests, choose_new, open_studio, play, reading, scene_colors }
 
 with test_tabs
 
@@ -21,63 +20,6 @@ test "passing the limit collapses the pot, and a mend takes off just the last wo
   expect reading(tab, "#lean b") == "11.7" and reading(tab, "#height") == "4 of 120 letters"
   play(tab, "kiln wheel")
   expect reading(tab, "#lean b") == "8.3"
-}
-
-test "the word that toppled a free pot can be taken back, which isn't a mend" {
-  tab = open_studio(wheel: free_pot(:vase, "{almost_a_vase} MAMMOTH"))
-  tab.click("Take back")
-  expect reading(tab, "#height") == "116 of 120 letters"
-  expect tab.value("Your word") == "MAMMOTH" and tab.is_focused("Your word")
-  play(tab, "glaze")
-  expect reading(tab, "#outcome") == "27 words, average lean 8.7, no hints"
-  expect not tab.is_visible("Take back")
-}
-
-test "after a collapse, the keyboard stays on Take back, and a second Enter takes a second word" {
-  tab = open_studio()
-  play(tab, "lip lift mummy")
-  for _ in 0..3 {
-    if not tab.is_focused("Take back") { tab.press("tab") }
-  }
-
-  for _ in 0..2 { tab.press("enter") }
-  expect reading(tab, "#height") == "3 of 120 letters" and reading(tab, "#lean b") == "6.3"
-  expect tab.value("Your word") == "LIFT" and tab.is_focused("Take back")
-}
-
-test "after a collapse, a second click or tap on the same spot takes a second word" {
-  set_time_limit(2m)
-  (width, height, pointer): (Int, Int, Pointer) = each((1280, 800, :mouse), (390, 664, :finger))
-  tab = open_studio(wheel: Recipe {}, size: (width, height), pointer: pointer)
-  play(tab, "lip lift fire tall mummy")
-  expect reading(tab, "#lean b") == "19.8"
-  box = tab.bounding_box("Take back")
-  for _ in 0..2 {
-    press_at(tab, pointer, box.x + box.width / 2.0, box.y + box.height / 2.0)
-  }
-
-  expect reading(tab, "#height") == "11 of 120 letters" and reading(tab, "#lean b") == "4.2"
-  expect tab.value("Your word") == "TALL"
-}
-
-test "a double click counts twice after a collapse, and Stet's guard against those then returns" {
-  tab = open_studio(wheel: free_pot(:vase, "LIP LIFT FIRE TALL MUMMY"))
-  tab.double_click("Take back")
-  expect reading(tab, "#height") == "11 of 120 letters"
-
-  wait(2s)
-  expect tab.attribute("Take back", "data-allow-double-press") is none
-}
-
-test "the ending counts a hint and a mend whose words were taken back" {
-  set_time_limit(2m)
-  tab = open_studio(wheel: free_pot(:vase, almost_a_vase))
-  tab.click("Hint")
-  play(tab, "mammoth")
-  tab.click("Mend it")
-  tab.click("Take back")
-  play(tab, "coil glaze")
-  expect reading(tab, "#outcome") == "27 words, average lean 8.7, 1 hint, 1 mend"
 }
 
 test "a collapsed pot can be started again" {

@@ -150,61 +150,3 @@ test "a tab that's behind gets no extra hint or mend, and plays no word on a com
     expect reading(tab, "#outlook") == "WHEEL would reach the top and leave out CREAM."
   }
 }
-
-test "an ordered word that's taken back loses its tick, by eye too" {
-  is_by_eye = each(false, true)
-  tab = open_studio(wheel: Recipe { ..breakfast(""), is_by_eye })
-  play(tab, "honey cream")
-  tab.click("Take back")
-  expect reading(tab, "#height") == "5 of 48 letters" and reading(tab, "#lean b") == "19.5"
-  expect order(tab) == "HONEY placed | CREAM{if is_by_eye { "" } else { " 3.1 stands" }}"
-  expect tab.value("Your word") == "CREAM"
-  expect reading(tab, "#allowance") == "3 hints and 1 mend left"
-}
-
-test "taking back a hasty word lets Breakfast be filled, and leaves no mark" {
-  set_time_limit(2m)
-  tab = open_studio(wheel: breakfast(all_but_cream))
-  play(tab, "tilt")
-  expect reading(tab, "#height") == "47 of 48 letters"
-  expect order(tab) == "HONEY placed | CREAM 22.1 topples"
-  tab.click("Take back")
-  tab.type("Your word", "")
-  expect reading(tab, "#height") == "43 of 48 letters"
-  expect order(tab) == "HONEY placed | CREAM 12.3 stands"
-  play(tab, "cream")
-  expect reading(tab, "#delivery") == "Filled Breakfast. A new best!"
-  expect reading(tab, ".ending .stars") == "★★☆"
-  expect reading(tab, "#outcome") == "10 words, average lean 9.9, no hints"
-  expect not tab.is_visible("Take back")
-}
-
-test "taking back gives a commission no fourth hint, even at a height that had one" {
-  set_time_limit(2m)
-  tab = open_studio(wheel: breakfast(""))
-  for (word, left) in [("honey", "2 hints"), ("table", "1 hint"), ("still", "no hints")] {
-    play(tab, word)
-    tab.click("Hint")
-    tab.click("Take back")
-    expect reading(tab, "#allowance") == "{left} and 1 mend left"
-  }
-
-  tab.reload()
-  play(tab, "light")
-  expect reading(tab, "#height") == "5 of 48 letters" and tab.is_disabled("Hint")
-  tab.click("Take back")
-  play(tab, "honey")
-  expect not tab.is_disabled("Hint")
-}
-
-test "taking back gives a commission no second mend, and isn't offered in place of one" {
-  set_time_limit(2m)
-  tab = open_studio(wheel: breakfast("HONEY CREAM MUMMY"))
-  expect tab.texts(css(".ending button")).map(text => Text(text.trim()))
-    == ["Mend it", "Start again"]
-  tab.click("Mend it")
-  tab.click("Take back")
-  expect reading(tab, "#allowance") == "3 hints and no mends left"
-  play(tab, "cream mummy")
-  expect tab.texts(css(".ending button")) == ["Start again"] and not tab.is_visible("Take back")
-}

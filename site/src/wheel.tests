@@ -1,6 +1,6 @@
 import test_tabs { BrowserTab, TestColor, css, wait }
 import ./helpers { almost_a_vase, free_pot, start_of }
-import ./player { open_studio, play, reading, scene_colors }
+import ./player { open_studio, play, scene_colors }
 
 with test_tabs
 
@@ -90,7 +90,7 @@ test "a collapsed pot slumps, and stands again when it's mended" {
 }
 
 // A line of points across the first turn, where its third and fourth letters meet.
-fn first_turn(tab: BrowserTab) -> List<TestColor> {
+pub fn first_turn(tab: BrowserTab) -> List<TestColor> {
   wait(1s)
   scene_colors(tab, List.filled_by(24, step => 250 + 3 * step), [574])
 }
@@ -106,7 +106,7 @@ test "the pot shows its own letters" {
 }
 
 // A line of points across the front of the second turn, where its fourth letter is.
-fn second_turn(tab: BrowserTab) -> List<TestColor> {
+pub fn second_turn(tab: BrowserTab) -> List<TestColor> {
   wait(1s)
   scene_colors(tab, List.filled_by(12, step => 286 + 3 * step), [540])
 }
@@ -156,37 +156,4 @@ test "a mend leaves a seam of gold" {
   expect first_turn(tab).any(is_gold)
 }
 
-test "a seam stays until the word that it ends is taken back" {
-  set_time_limit(2m)
-  tab = open_studio(wheel: free_pot(:vase, "LIP LIFT MUMMY"))
-  tab.click("Mend it")
-  play(tab, "fire")
-
-  // This brings the end of LIFT to the front, where the end of LIP was.
-  for _ in 0..4 { tab.press_in(css("#wheel"), "left") }
-  expect seam_line(tab).any(is_gold)
-  tab.click("Take back")
-  tab.press("enter")
-  expect seam_line(tab).any(is_gold)
-  tab.double_click("Take back")
-  play(tab, "lift fire")
-  expect reading(tab, "#height") == "11 of 120 letters" and not seam_line(tab).any(is_gold)
-}
-
-fn seam_line(tab: BrowserTab) -> List<TestColor> {
-  wait(1s)
-  scene_colors(tab, List.filled_by(24, step => 250 + 3 * step), [562])
-}
-
-test "a pot looks just as it did before the word that's taken back" {
-  set_time_limit(2m)
-  tab = open_studio(wheel: free_pot(:vase, "LIP LIFT FIRE"))
-  before = first_turn(tab) + second_turn(tab)
-  play(tab, "tall")
-  expect first_turn(tab) + second_turn(tab) != before
-  tab.click("Take back")
-  tab.type("Your word", "")
-  expect first_turn(tab) + second_turn(tab) == before
-}
-
-fn is_gold(color: TestColor) -> Bool { color.r > 220 and color.g > 170 and color.b < 120 }
+pub fn is_gold(color: TestColor) -> Bool { color.r > 220 and color.g > 170 and color.b < 120 }
