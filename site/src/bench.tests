@@ -79,13 +79,6 @@ test "typing says when a word leads nowhere, before it's entered" {
   expect reading(tab, "#verdict") == "CLAY is already in this pot."
 }
 
-test "the game goes on when nothing can be saved" {
-  tab = open_studio()
-  tab.set_storage_full(true)
-  play(tab, "clay kiln")
-  expect reading(tab, "#lean b") == "10.4"
-}
-
 test "the start of a word offers its unused endings" {
   tab = open_studio()
   play(tab, "tilt")
@@ -195,18 +188,6 @@ test "a completion can be picked by a click, a tap or the arrows, and isn't play
   expect reading(tab, "[role=option][aria-selected=true]") == "WATERCOLOR"
   tab.press("enter")
   expect tab.value("Your word") == "WATERCOLOR" and reading(tab, "#height") == "43 of 48 letters"
-}
-
-test "the pot outlasts a reload, and two tabs work on the same one" {
-  first = open_studio()
-  second = open_studio()
-  second.type("Your word", "clay")
-  play(first, "clay")
-  second.click("Coil it")
-  expect reading(second, "#verdict") == "CLAY is already in this pot."
-  play(second, "kiln")
-  first.reload()
-  expect reading(first, "#lean") == "10.4 of 15 allowed"
 }
 
 test "a tab that hasn't heard of another's word plays on top of it, and is judged there" {

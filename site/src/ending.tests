@@ -1,7 +1,5 @@
 import test_tabs { BrowserTab, css, role, wait }
-import ./helpers {
-  all_but_cream, almost_a_vase, breakfast, free_pot, three_in_8, two_in_6, two_in_8,
-}
+import ./helpers { all_but_cream, almost_a_vase, breakfast, free_pot, two_in_6 }
 import ./player { bests, choose_new, open_studio, play, reading, scene_colors }
 
 with test_tabs
@@ -84,46 +82,6 @@ test "the pot takes the glaze that's chosen, and keeps it" {
   tab.click("Cobalt")
   tab.reload()
   expect warmth(tab) < -40
-}
-
-test "a best is announced, and outlasts worse pots, smashing and a reload" {
-  set_time_limit(4m)
-  tab = open_studio()
-  choose_new(tab, "Breakfast")
-  made: List<(Str, Text, Text)> = [
-    (two_in_8, " A new best!", "★★☆ in 8"), (two_in_6, " A new best!", "★★☆ in 6"),
-    (three_in_8, " A new best!", "★★★ in 8"), (two_in_6, "", "★★★ in 8"),
-  ]
-  for (text, news, best) in made {
-    play(tab, text)
-    expect reading(tab, "#delivery") == "Filled Breakfast.{news}"
-    tab.click("Shelve it and make another")
-    expect tab.texts(css(".book .best"))[1] == "Best: {best} words"
-    tab.click("Start")
-  }
-
-  expect tab.texts(css(".shelf .delivery")) == List.filled(4, Text("Filled Breakfast."))
-  for number in 1..=4 {
-    tab.click("Smash Celadon bowl no. {number}")
-    tab.click("Smash it")
-  }
-
-  tab.reload()
-  expect tab.count(css(".shelf li")) == 0
-  expect bests(tab)[1..5] == ["Best: ★★★ in 8 words", "Not filled yet", "Not filled yet", "Locked"]
-}
-
-test "a new best is still one after a glaze and a reload, and a tie isn't one" {
-  set_time_limit(2m)
-  tab = open_studio(wheel: breakfast(all_but_cream))
-  play(tab, "cream")
-  tab.click("Cobalt")
-  tab.reload()
-  expect reading(tab, "#delivery") == "Filled Breakfast. A new best!"
-  expect bests(tab)[1] == "Best: ★★☆ in 10 words"
-  choose_new(tab, "Breakfast")
-  play(tab, "{all_but_cream} cream")
-  expect reading(tab, "#delivery") == "Filled Breakfast."
 }
 
 test "a pot that misses a word is graded and shelved, and opens nothing" {

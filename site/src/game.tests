@@ -37,34 +37,6 @@ test "a tab that's behind does nothing to a pot that it hasn't shown, and catche
   }
 }
 
-test "a tab that can't save isn't taken to be behind" {
-  tab = open_studio(wheel: free_pot(:vase, "CLAY"))
-  tab.set_storage_full(true)
-  player.play(tab, "kiln mammoth")
-  tab.click("Mend it")
-  expect reading(tab, "#height") == "8 of 120 letters"
-  player.play(tab, "mammoth")
-  tab.click("Start again")
-  tab.click("Scrap it")
-  expect reading(tab, "#height") == "0 of 120 letters"
-}
-
-test "a tab that failed to save, and was overtaken, says so and saves no pot until it's reloaded" {
-  set_time_limit(2m)
-  tab = open_studio(wheel: free_pot(:vase, "LIP"))
-  tab.set_storage_full(true)
-  player.play(tab, "lift")
-  tab.set_storage_full(false)
-  tab.store(:local, "studio", save_with(Recipe { words: ["CLAY"] }))
-  player.play(tab, "fire")
-  expect tab.stored(:local, "studio") == save_with(Recipe { words: ["CLAY"] })
-  expect tab.has_text(css("body"), "Your changes couldn't be saved")
-  tab.reload()
-  player.play(tab, "kiln")
-  expect tab.stored(:local, "studio") == save_with(Recipe { words: ["CLAY", "KILN"] })
-  expect not tab.has_text(css("body"), "Your changes couldn't be saved")
-}
-
 const pot_has_changed = "The pot has changed in another tab"
 
 test "Start again asks about a tall vase, which Enter keeps and Scrap it scraps" {

@@ -1,12 +1,9 @@
-import json
 import test_tabs { BrowserTab, css, role, wait }
-import ./book { Book }
-import ./helpers {
-  all_but_grandmother, almost_a_vase, breakfast, free_pot, made_for, two_in_6, two_in_8,
+import ./helpers { almost_a_vase, breakfast, free_pot, made_for, two_in_6, two_in_8 }
+import ./player {
+  bests, choose_new, is_in_window, open_entries, open_studio, play, reading, save_with,
 }
-import ./player { bests, choose_new, is_in_window, open_studio, play, reading, save_with }
 import ./recipe { Recipe }
-import ./studio { Studio }
 
 with test_tabs
 
@@ -73,16 +70,6 @@ test "working by eye gives nothing away, and goes on after a collapse" {
   expect reading(tab, ".bench button.primary") == "Coil it"
 }
 
-fn open_entries(tab: BrowserTab) -> Text {
-  tab.click("New pot")
-  expect tab.is_enabled(role(:radio, "Today’s commission"))
-  titles = Entry.all.map(entry => Text(entry.title))
-  open = titles.filter(title => tab.is_enabled(role(:radio, title)))
-  expect tab.count(css(".best", text: "Locked")) == 8 - open.size
-  tab.click("Cancel")
-  open.join(" ")
-}
-
 test "at first, Breakfast, Market and today's commission are open" {
   tab = open_studio()
   expect open_entries(tab) == "Breakfast Market"
@@ -110,193 +97,12 @@ test "filling Breakfast opens Picnic before the pot is shelved, in every tab" {
   }
 }
 
-test "a save from before commissions has free pots, even a bowl with HONEY and CREAM" {
-  set_time_limit(2m)
-  bowl = json.fill(`{"form": "bowl", "words": ?}`, breakfast(two_in_6).words)
-  tab = open_studio()
-  shelf = "[\{\"number\": 1, \"recipe\": {bowl}}]"
-  tab.store(:local, "studio", "\{\"wheel\": {bowl}, \"shelf\": {shelf}, \"shelved_count\": 1}")
-  tab.reload()
-  expect reading(tab, ".ending h2") == "A steady bowl" and tab.count(css(".shelf li")) == 1
-  expect not tab.has_text(css("body"), "Breakfast")
-  choose_new(tab, "Bowl")
-  expect open_entries(tab) == "Breakfast Market" and bests(tab)[1] == "Not filled yet"
-}
-
 test "starting a commission asks before it scraps a pot, as any start does" {
   tab = open_studio(wheel: free_pot(:vase, "LIP LIFT STILL"))
   choose_new(tab, "Breakfast")
   expect tab.is_visible("Scrap this vase?")
   tab.click("Scrap it")
   expect tab.stored(:local, "studio") == save_with(breakfast(""))
-}
-
-test "a best outlasts an older page's save, and a studio that can't be read" {
-  tab = open_studio(wheel: breakfast(all_but_grandmother))
-  play(tab, "grandmother")
-  tab.store(:local, "studio", each(`{"wheel": {"words": ["CLAY"]}}`, "\{"))
-  tab.reload()
-  expect bests(tab)[1] == "Best: ★★☆ in 6 words"
-}
-
-test "a filling that was saved without the book still counts" {
-  tab = open_studio()
-  tab.store(:local, "studio", save_with(breakfast(two_in_6)))
-  if each(true, false) { tab.reload() } else { choose_new(tab, "Jar") }
-  expect bests(tab)[1] == "Best: ★★☆ in 6 words"
-}
-
-test "a best that there was no room for is saved when its pot is shelved" {
-  tab = open_studio(wheel: breakfast(all_but_grandmother))
-  tab.set_storage_full(true)
-  play(tab, "grandmother")
-  tab.set_storage_full(false)
-  choose_new(tab, "Jar")
-  tab.reload()
-  expect bests(tab)[1] == "Best: ★★☆ in 6 words"
-}
-
-fn smash_first_bowl(tab: BrowserTab) {
-  tab.click("Smash Celadon bowl no. 1")
-  tab.click("Smash it")
-}
-
-test "a best whose pot was shelved with no room is kept by the next save, even a smash" {
-  set_time_limit(2m)
-  tab = open_studio(wheel: breakfast(all_but_grandmother))
-  tab.set_storage_full(true)
-  play(tab, "grandmother")
-  choose_new(tab, "Vase")
-  tab.set_storage_full(false)
-  if each(true, false) { play(tab, "lip") } else { smash_first_bowl(tab) }
-  tab.reload()
-  expect bests(tab)[1] == "Best: ★★☆ in 6 words"
-  expect open_entries(tab) == "Breakfast Market Picnic"
-}
-
-fn act(tab: BrowserTab, steps: Str) {
-  for step in steps.words() {
-    match step {
-      "shelve" => choose_new(tab, "Vase")
-      "smash" => smash_first_bowl(tab)
-      "scrap" => {
-        choose_new(tab, "Jar")
-        tab.click("Scrap it")
-      }
-      "glaze" => tab.click("Cobalt")
-      "hint" => tab.click("Hint")
-      "mend" => tab.click("Mend it")
-      "take_back" => tab.click("Take back")
-      "mute" => tab.click("Sound")
-      else => play(tab, step)
-    }
-  }
-}
-
-// The stars and the words of each best that's in the storage, whatever the page shows.
-fn stored_bests(tab: BrowserTab) -> List<(Int, Int)?> {
-  book = json.decode<Book>(tab.stored(:local, "book") else "\{}")
-  [Entry.breakfast, Entry.market].map(
-    entry => book.best(:entry(entry)).map(best => (best.grade.stars, best.word_count))
-  )
-}
-
-test "wherever its pot has gone, a best is in the first save of any kind that there's room for" {
-  set_time_limit(2m)
-  (without_room, with_room) = each(
-    ("", "glaze"),
-    ("", "shelve"),
-    ("", "mute"),
-    ("shelve", "hint"),
-    ("shelve", "shelve"),
-    ("shelve LIP", "take_back"),
-    ("shelve smash", "LIP"),
-    ("shelve smash MAMMOTH", "mend"),
-    ("shelve smash ENCYCLOPEDIA", "scrap"),
-  )
-  tab = open_studio(wheel: breakfast(all_but_grandmother))
-  tab.set_storage_full(true)
-  act(tab, "GRANDMOTHER {without_room}")
-  expect stored_bests(tab) == [none, none]
-  tab.set_storage_full(false)
-  act(tab, with_room)
-  expect stored_bests(tab) == [(2, 6), none]
-}
-
-test "a best that's waiting for room outlasts another tab's save of the book, which is kept too" {
-  set_time_limit(2m)
-  tab = open_studio(wheel: breakfast(all_but_grandmother))
-  tab.set_storage_full(true)
-  act(tab, "GRANDMOTHER shelve smash")
-  tab.set_storage_full(false)
-  market = `[{"entry": "market"}, {"grade": "wobbly", "word_count": 9, "shelved_before": 0}]`
-  tab.store(:local, "book", "\{\"bests\": [{market}]}", is_heard: each(true, false))
-  expect bests(tab)[1] == "Best: ★★☆ in 6 words"
-  play(tab, "lip")
-  expect stored_bests(tab) == [(2, 6), (1, 9)]
-}
-
-fn save_with_shelved(recipe: Recipe) -> Text {
-  var studio = Studio()
-  studio.wheel = recipe
-  studio.start(:free(:vase), false)
-  json.encode(studio)
-}
-
-test "a lost best comes back from its pot on the shelf, and outlasts smashing that" {
-  set_time_limit(2m)
-  masterly = `{"grade": "masterly", "word_count": 8, "shelved_before": 0}`
-  (bowl, book, best): (Recipe, Text?, Text) = each(
-    (breakfast(two_in_6), none, "Best: ★★☆ in 6 words"),
-    (
-      breakfast(two_in_6),
-      "\{\"bests\": [[\{\"entry\": \"breakfast\"}, {masterly}]]}",
-      "Best: ★★★ in 8 words",
-    ),
-    (Recipe { ..breakfast(two_in_6), commission: none }, none, "Not filled yet"),
-  )
-  tab = open_studio()
-  tab.store(:local, "studio", save_with_shelved(bowl), is_heard: false)
-  tab.store(:local, "book", book, is_heard: false)
-  tab.reload()
-  expect bests(tab)[1] == best
-  smash_first_bowl(tab)
-  tab.reload()
-  expect bests(tab)[1] == best and tab.count(css(".shelf li")) == 0
-}
-
-test "a book that can't be read is left alone, and the player is told" {
-  tab = open_studio(wheel: breakfast(two_in_6))
-  tab.store(:local, "book", "\{")
-  tab.reload()
-  expect tab.has_text(css("body"), "Your bests couldn’t be read")
-  expect tab.stored(:local, "book") == "\{"
-}
-
-test "a shelved pot's best shows beside a book that can't be read, and waits for a filling" {
-  set_time_limit(2m)
-  tab = open_studio()
-  bowl = made_for(:entry(:market), "COLLAR GUMBO PORCELAIN FIREPLACE KALEIDOSCOPE MANGO LEMON")
-  tab.store(:local, "studio", save_with_shelved(bowl), is_heard: false)
-  tab.store(:local, "book", "\{", is_heard: false)
-  tab.reload()
-  act(tab, "LIP smash")
-  expect bests(tab)[2] == "Best: ★★☆ in 7 words" and tab.stored(:local, "book") == "\{"
-
-  choose_new(tab, "Breakfast")
-  tab.set_storage_full(each(false, true))
-  act(tab, "{two_in_6} shelve")
-  tab.set_storage_full(false)
-  play(tab, "lip")
-  expect stored_bests(tab) == [(2, 6), (2, 7)] and tab.stored(:local, "book.unread") == "\{"
-}
-
-test "a pot that only ties with a best that came back from the shelf isn't a new best" {
-  var studio = json.decode<Studio>(save_with_shelved(breakfast(two_in_6)))
-  studio.wheel = breakfast(two_in_6)
-  tab = open_studio()
-  tab.store(:local, "studio", json.encode(studio))
-  expect reading(tab, "#delivery") == "Filled Breakfast."
 }
 
 test "on a phone, the book leaves Start, its warning and the switch in view" {

@@ -1,6 +1,7 @@
 // What the page tests share. Their figures were worked out apart from the page, by trigonometry.
 import json
 import test_tabs { BoundingBox, BrowserTab, TestColor, css, open_blank_tab, role, wait }
+import ./commissions { Entry }
 import ./recipe { Recipe }
 import ./studio { Studio }
 
@@ -97,4 +98,15 @@ pub fn bests(tab: BrowserTab) -> List<Text> {
 // Each ordered word, with what's said of it.
 pub fn order(tab: BrowserTab) -> Text {
   tab.texts(css(".order li")).map(text => text.words().list().join(" ")).join(" | ")
+}
+
+// The commissions of the book that can be chosen.
+pub fn open_entries(tab: BrowserTab) -> Text {
+  tab.click("New pot")
+  expect tab.is_enabled(role(:radio, "Today’s commission"))
+  titles = Entry.all.map(entry => Text(entry.title))
+  open = titles.filter(title => tab.is_enabled(role(:radio, title)))
+  expect tab.count(css(".best", text: "Locked")) == 8 - open.size
+  tab.click("Cancel")
+  open.join(" ")
 }

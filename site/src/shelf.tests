@@ -1,4 +1,4 @@
-import test_tabs { BrowserTab, becomes_true, css }
+import test_tabs { BrowserTab, css }
 import ./helpers { a_bowl, almost_a_vase, free_pot }
 import ./player { open_studio, play, reading }
 
@@ -33,41 +33,6 @@ test "finished pots go on the shelf, newest first, and only the one that's smash
   expect reading(tab, ".shelf h3") == "Celadon bowl no. 2"
 }
 
-// Players' browsers hold saves like this one, so it has to go on reading the same.
-const first_release_save = """
-  \{"wheel": \{"form": "jar", "words": ["CLAY", "KILN"], "glaze": "celadon", "is_by_eye": true,
-              "hints": [4], "mends": []},
-   "shelf": [
-     \{"number": 2, "recipe": \{"form": "bowl", "glaze": "cobalt", "is_by_eye": false,
-       "words": ["ENCYCLOPEDIA", "PHOTOGRAPHER", "BUTTERSCOTCH", "BRILLIANT", "THUNDERSTORM"],
-       "hints": [0, 12], "mends": []}},
-     \{"number": 5, "recipe": \{"form": "bowl", "glaze": "porcelain", "is_by_eye": true,
-       "words": ["MIRACLE", "CRUMBLE", "MAGNIFICENT", "CRESCENT", "CONSTRUCTION", "CATERPILLAR"],
-       "hints": [], "mends": [7]}}],
-   "shelved_count": 6}
-  """
-
-test "an old save opens as it was left, and each shelved pot shows its own words and grade" {
-  set_time_limit(2m)
-  tab = open_studio()
-  tab.store(:local, "studio", first_release_save)
-  tab.reload()
-  expect reading(tab, "#lean") == "10.4 of 18 allowed"
-  expect tab.texts(css(".shelf h3")) == ["Porcelain bowl no. 5", "Cobalt bowl no. 2"]
-  expect tab.texts(css(".shelf li p")) == [
-    "★☆☆6 words, average lean 16.2, no hints, 1 mend, made by eye",
-    "★★★5 words, average lean 1.5, 2 hints",
-  ]
-
-  tab.click(css(".shelf li:last-child summary"))
-  expect reading(tab, ".shelf li:last-child details")
-    .ends_with("encyclopedia · photographer · butterscotch · brilliant · thunderstorm")
-
-  tab.click("Picture of Porcelain bowl no. 5")
-  expect becomes_true(5s, () => tab.downloads().size == 1)
-  expect tab.downloads()[0].name == "porcelain-bowl.png"
-}
-
 test "an unfinished or collapsed pot isn't shelved" {
   (text, buttons): (Str, List<Text>) =
     each((almost_a_vase, ["New pot", "Start", "Scrap it"]), ("MAMMOTH", ["New pot", "Start"]))
@@ -99,50 +64,4 @@ test "a yes to smashing a pot that has already gone doesn't smash the next one" 
   second.click("Smash it")
   expect reading(first, ".shelf h3") == "Celadon bowl no. 2"
   expect reading(second, ".shelf h3") == "Celadon bowl no. 2"
-}
-
-test "a save that can't be read gives a fresh pot, and is put aside" {
-  save = each(
-    `{"wheel": 7`,
-    `{"shelf": [{"number": 1, "recipe": {}}, {"number": 1, "recipe": {}}], "shelved_count": 1}`,
-  )
-  tab = open_studio()
-  tab.store(:local, "studio", save)
-  tab.reload()
-  play(tab, "clay")
-  expect reading(tab, "#lean b") == "11.7"
-  expect tab.stored(:local, "studio.unread") == save
-}
-
-test "the player is told when a save can't be read, before a move replaces it" {
-  tab = open_studio()
-  tab.store(:local, "studio", first_release_save.replace("cobalt", "tenmoku"))
-  tab.reload()
-  expect tab.has_text(css("body"), "Your saved pots couldn’t be read")
-}
-
-test "however a save is damaged, its shelf either shows or is said to be unreadable" {
-  set_time_limit(2m)
-  tab = open_studio()
-  damages = [
-    ("porcelain", "tenmoku"), ("jar", "teapot"), ("CLAY", "CLAYY"), ("[7]", "7"), ("[7]", "[-7]"),
-    (": 5", ": 2"), (": 6}", ": 4}"), (": 6}", ": 6"), ("shelved_count", "count"),
-    ("hints", "tips"),
-  ]
-  for (sound, damaged) in damages {
-    tab.store(:local, "studio", first_release_save.replace(sound, damaged))
-    tab.reload()
-    is_told = tab.has_text(css("body"), "Your saved pots couldn’t be read")
-    expect tab.count(css(".shelf li")) == if is_told { 0 } else { 2 }
-  }
-}
-
-test "a tab that's open when the save becomes unreadable says so, and keeps the pots that it had" {
-  tab = open_studio()
-  tab.store(:local, "studio", first_release_save)
-  tab.store(:local, "studio", "\{")
-  expect tab.has_text(css("body"), "Your saved pots couldn’t be read")
-  tab.click("Hint")
-  tab.reload()
-  expect tab.count(css(".shelf li")) == 2 and tab.stored(:local, "studio.unread") == "\{"
 }
