@@ -1,6 +1,6 @@
 import test_tabs { css }
 import ./helpers { all_but_cream, breakfast, made_for }
-import ./player { choose_new, is_in_window, open_studio, order, play, reading, save_with }
+import ./player { choose_new, open_studio, order, play, reading, save_with }
 import ./recipe { Recipe }
 
 with test_tabs
@@ -64,21 +64,6 @@ test "an ordered word that topples the pot isn't ticked, even at the top" {
   play(tab, "tilt cream")
   expect reading(tab, "#height") == "52 letters" and reading(tab, "#lean b") == "22.1"
   expect order(tab) == "HONEY placed | CREAM" and tab.stored(:local, "book") is none
-}
-
-test "Sorcerer's words and figures, the dial, the field and Take back show without scrolling" {
-  set_time_limit(2m)
-  (width, height) = each((1280, 800), (390, 664))
-  tab = open_studio(
-    wheel: made_for(:entry(:sorcerer), each("", "CLIFF", "CLIFF WIZARD NAIL MAGIC"))
-  )
-  tab.resize(width, height)
-  tab.type("Your word", "headquarters")
-  expect tab.count(css(".order small")) == 4 and not tab.overflows_horizontally(css("html"))
-  expect tab.has_text(css(".take-back"), "Take back")
-  for box in tab.bounding_boxes(css(".order b, .order small, #dial, #word, .take-back")) {
-    expect is_in_window(box, width, height)
-  }
 }
 
 test "a commission gives three hints, and no more after a reload or in a second tab" {

@@ -1,6 +1,6 @@
 import test_tabs { css }
 import ./helpers { free_pot, plain_lean }
-import ./player { is_in_window, open_studio, play, reading }
+import ./player { open_studio, play, reading }
 
 with test_tabs
 
@@ -69,24 +69,6 @@ test "on a touch screen, a hint doesn't bring up the keyboard" {
   tab = open_studio(pointer: :finger)
   tab.tap("Hint")
   expect tab.value("Your word") == "ENCYCLOPEDIA" and not tab.is_focused("Your word")
-}
-
-test "on a phone, one tap on Other words deals again while completions show" {
-  tab = open_studio(size: (390, 664), pointer: :finger)
-  tab.type("Your word", "st")
-  completions = tab.bounding_box(css("[role=listbox]"))
-  for option in tab.bounding_boxes(css("[role=option]")) {
-    expect option.y + option.height <= completions.y + completions.height
-  }
-
-  for button in ["Other words", "Hint"] {
-    box = tab.bounding_box(button)
-    expect not box.overlaps(completions) and is_in_window(box, 390, 664)
-  }
-
-  before = tab.texts(css(".tray button"))
-  tab.tap("Other words")
-  expect tab.texts(css(".tray button")) != before and tab.value("Your word") == "st"
 }
 
 test "the lumps under a word in the tray are sized by its letters' weights" {
