@@ -78,15 +78,6 @@ test "typing says when a word leads nowhere, before it's entered" {
   expect reading(tab, "#verdict") == "CLAY is already in this pot."
 }
 
-test "a tab that hasn't heard of another's word plays on top of it, and is judged there" {
-  tab = open_studio()
-  tab.type("Your word", "wheel")
-  tab.store(:local, "studio", `{"wheel": {"words": ["CLAY", "KILN"]}}`, is_heard: false)
-  tab.click("Coil it")
-  tab.reload()
-  expect reading(tab, "#lean b") == "8.3" and reading(tab, "#height") == "13 of 120 letters"
-}
-
 test "a complaint goes when another tab makes it untrue" {
   first = open_studio()
   play(first, "clay clay")

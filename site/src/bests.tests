@@ -17,6 +17,7 @@ fn smash_first_bowl(tab: BrowserTab) {
   tab.click("Smash it")
 }
 
+// A step is the name of a move, or else a word to play.
 fn act(tab: BrowserTab, steps: Str) {
   for step in steps.words() {
     match step {

@@ -3,7 +3,7 @@ import ./helpers { one_cycle, plain_lean }
 import ./pot { Pot }
 import ./words
 
-test "the book is the ticket's" {
+test "the book's eight commissions come in order, each with its form and its words" {
   expect Entry.all.map(entry => describe(:entry(entry), entry.title)) == [
     "Breakfast bowl HONEY CREAM",
     "Market bowl LEMON MANGO GUMBO",

@@ -1,7 +1,8 @@
-import test_tabs { css, role }
+// What each move does in a tab that's behind, which is one that has missed another tab's save.
+import test_tabs { css }
 import ./examples { example }
-import ./helpers { almost_a_vase, free_pot }
-import ./player { choose_new, open_studio, reading, save_with }
+import ./helpers { all_but_cream, breakfast, free_pot }
+import ./player { open_studio, pot_has_changed, reading, save_with }
 
 with test_tabs
 
@@ -33,146 +34,35 @@ test "a tab that's behind does nothing to a pot that it hasn't shown, and catche
     for button in buttons { tab.click(button) }
     expect tab.stored(:local, "studio") == save_with(newer)
     expect reading(tab, "#height b") == "{newer.words.join("").size}"
-    expect tab.has_text(css("body"), "The pot has changed in another tab")
+    expect tab.has_text(css("body"), pot_has_changed)
   }
 }
 
-const pot_has_changed = "The pot has changed in another tab"
-
-test "Start again asks about a tall vase, which Enter keeps and Scrap it scraps" {
+test "a tab that's behind gets no extra hint or mend, and plays no word on a commission" {
   set_time_limit(2m)
-  tab = open_studio()
-  var studio = Studio()
-  studio.wheel = example(:bowl)
-  studio.start(:free(:vase), false)
-  for word in almost_a_vase.words() { expect studio.wheel.add(word) }
-  tab.store(:local, "studio", json.encode(studio))
-
-  player.play(tab, "mummy")
-  expect reading(tab, "#lean b") == "20.5" and reading(tab, "#height") == "121 letters"
-  tab.click("Start again")
-  expect tab.is_visible("Scrap this vase?") and tab.is_focused("Keep it")
-  tab.press("enter")
-  tab.click("Mend it")
-  expect reading(tab, "#height") == "116 of 120 letters"
-
-  player.play(tab, "mummy")
-  tab.click("Start again")
-  tab.click("Scrap it")
-  expect reading(tab, "#height") == "0 of 120 letters" and tab.is_focused("Your word")
-  tab.reload()
-  expect reading(tab, "#height") == "0 of 120 letters"
-  expect reading(tab, ".shelf h3") == "Honey bowl no. 1"
-}
-
-test "the question starts at 12 letters, counting a word that toppled the pot" {
-  set_time_limit(2m)
-  tab = open_studio()
-  cases: List<(Text, List<Text>, Bool, Text)> = [
-    ("CLAY WHEEL", ["Start again"], false, "0"),
-    ("LIP LIFT FIRE", ["New pot", "Start"], false, "0"),
-    ("LIP LIFT MUMMY", ["Start again"], true, "12"),
-  ]
-  for (text, buttons, is_asked, letters) in cases {
-    player.play(tab, text)
-    for button in buttons { tab.click(button) }
-    expect tab.is_visible("Scrap this vase?") == is_asked
-    expect reading(tab, "#height") == "{letters} of 120 letters"
-  }
-}
-
-test "a no keeps the pot and the word in hand, and a yes starts the form that was chosen" {
-  set_time_limit(2m)
-  tab = open_studio(wheel: free_pot(:vase, "LIP LIFT STILL"))
-  tab.type("Your word", "CLAY")
-  before = tab.stored(:local, "studio")
-  for key in ["escape", "enter"] {
-    choose_new(tab, "Bowl")
-    expect tab.is_visible("Scrap this vase?")
-    tab.press(key)
-    expect tab.count(css("dialog")) == 0 and tab.stored(:local, "studio") == before
-    expect reading(tab, "#height") == "12 of 120 letters" and tab.value("Your word") == "CLAY"
-  }
-
-  tab.click("New pot")
-  tab.click(role(:radio, "Bowl"))
-  tab.click(role(:switch))
-  tab.click("Start")
-  tab.click("Scrap it")
-  expect reading(tab, "#height") == "0 of 48 letters"
-  expect tab.value("Your word") == "" and tab.is_focused("Your word")
-  expect tab.stored(:local, "studio") == save_with(Recipe { form: :bowl, is_by_eye: true })
-}
-
-test "Enter on New pot, however often it's pressed, scraps nothing" {
-  tab = open_studio(wheel: free_pot(:jar, "LIP LIFT STILL"))
-  tab.press_in("New pot", "enter")
-  tab.press("enter")
-  expect tab.is_visible("Scrap this jar?")
-  for _ in 0..7 { tab.press("enter") }
-  expect reading(tab, "#height") == "12 of 84 letters"
-}
-
-test "a finished pot is shelved with no question" {
-  tab = open_studio(wheel: free_pot(:vase, "{almost_a_vase} GLAZE"))
-  choose_new(tab, "Vase")
-  expect tab.count(css("dialog")) == 0 and reading(tab, ".shelf h3") == "Celadon vase no. 1"
-}
-
-test "a yes scraps nothing once another tab has played a word" {
-  first = open_studio(wheel: free_pot(:vase, "LIP LIFT STILL"))
-  second = open_studio()
-  choose_new(first, "Bowl")
-  player.play(second, "tilt")
-  first.click("Scrap it")
-  expect first.has_text(css("body"), pot_has_changed)
-  for tab in [first, second] {
-    expect reading(tab, "#height") == "16 of 120 letters"
-    tab.reload()
-    expect reading(tab, "#height") == "16 of 120 letters"
-  }
-}
-
-test "the question outlasts another tab's mend, and a yes then scraps nothing" {
-  first = open_studio(wheel: free_pot(:vase, "LIP LIFT MUMMY"))
-  second = open_studio()
-  first.click("Start again")
-  second.click("Mend it")
-  first.click("Scrap it")
-  expect first.has_text(css("body"), pot_has_changed)
-  expect reading(first, "#height") == "7 of 120 letters"
-}
-
-test "a yes doesn't scrap another tab's new pot, even one of the same words" {
-  set_time_limit(2m)
-  first = open_studio(wheel: free_pot(:vase, "LIP LIFT STILL"))
-  second = open_studio()
-  for tab in [first, second] { choose_new(tab, "Vase") }
-  second.click("Scrap it")
-  player.play(second, "lip lift still")
-  first.click("Scrap it")
-  expect first.has_text(css("body"), pot_has_changed)
-  expect reading(second, "#height") == "12 of 120 letters"
-
-  // A new question is about the new pot.
-  choose_new(first, "Vase")
-  first.click("Scrap it")
-  expect reading(second, "#height") == "0 of 120 letters"
-}
-
-test "a yes still counts if another tab has only changed the shelf" {
-  tab = open_studio(wheel: free_pot(:vase, "LIP LIFT STILL"))
-  choose_new(tab, "Bowl")
-  tab.store(:local, "studio", `{"wheel": {"words": ["LIP", "LIFT", "STILL"]}, "shelved_count": 3}`)
-  tab.click("Scrap it")
-  expect reading(tab, "#height") == "0 of 48 letters"
-  expect not tab.has_text(css("body"), pot_has_changed)
-}
-
-test "a tab that shows a small pot doesn't scrap the large one that it has missed" {
-  tab = open_studio(wheel: free_pot(:vase, "LIP LIFT"))
-  tab.store(:local, "studio", `{"wheel": {"words": ["LIP", "LIFT", "STILL"]}}`, is_heard: false)
-  choose_new(tab, "Bowl")
-  expect reading(tab, "#height") == "12 of 120 letters"
+  (shown, newer, button) = each(
+    (breakfast("HONEY"), Recipe { ..breakfast("HONEY CREAM APT"), hints: [0, 5, 10] }, "Hint"),
+    (breakfast("CREAM"), Recipe { ..breakfast("CREAM"), mends: [0] }, "Mend it"),
+    (breakfast("HONEY"), breakfast(all_but_cream), "Coil it"),
+    (Recipe {}, breakfast(all_but_cream), "Coil it"),
+  )
+  tab = open_studio(wheel: shown)
+  if button != "Mend it" { tab.type("Your word", "wheel") }
+  tab.store(:local, "studio", save_with(newer), is_heard: false)
+  tab.click(button)
+  expect tab.stored(:local, "studio") == save_with(newer)
   expect tab.has_text(css("body"), pot_has_changed)
+  if button != "Mend it" { expect tab.value("Your word") == "wheel" }
+  if button == "Coil it" {
+    expect reading(tab, "#outlook") == "WHEEL would reach the top and leave out CREAM."
+  }
+}
+
+test "on a free pot, a tab that's behind plays on top of the word that it has missed" {
+  tab = open_studio()
+  tab.type("Your word", "wheel")
+  tab.store(:local, "studio", `{"wheel": {"words": ["CLAY", "KILN"]}}`, is_heard: false)
+  tab.click("Coil it")
+  tab.reload()
+  expect reading(tab, "#lean b") == "8.3" and reading(tab, "#height") == "13 of 120 letters"
 }

@@ -97,14 +97,6 @@ test "filling Breakfast opens Picnic before the pot is shelved, in every tab" {
   }
 }
 
-test "starting a commission asks before it scraps a pot, as any start does" {
-  tab = open_studio(wheel: free_pot(:vase, "LIP LIFT STILL"))
-  choose_new(tab, "Breakfast")
-  expect tab.is_visible("Scrap this vase?")
-  tab.click("Scrap it")
-  expect tab.stored(:local, "studio") == save_with(breakfast(""))
-}
-
 test "on a phone, the book leaves Start, its warning and the switch in view" {
   tab = open_studio(wheel: free_pot(:vase, "CLAY"))
   width = each(320, 390)

@@ -1,6 +1,6 @@
 import test_tabs { css }
 import ./helpers { all_but_cream, breakfast, made_for }
-import ./player { choose_new, open_studio, order, play, reading, save_with }
+import ./player { choose_new, open_studio, order, play, reading }
 import ./recipe { Recipe }
 
 with test_tabs
@@ -114,24 +114,4 @@ test "a commission gives one mend, and Start again begins it afresh" {
   expect reading(tab, "#height") == "0 of 48 letters"
   expect order(tab) == "HONEY 19.5 stands | CREAM 20.4 topples"
   expect reading(tab, "#allowance") == "3 hints and 1 mend left"
-}
-
-test "a tab that's behind gets no extra hint or mend, and plays no word on a commission" {
-  set_time_limit(2m)
-  (shown, newer, button) = each(
-    (breakfast("HONEY"), Recipe { ..breakfast("HONEY CREAM APT"), hints: [0, 5, 10] }, "Hint"),
-    (breakfast("CREAM"), Recipe { ..breakfast("CREAM"), mends: [0] }, "Mend it"),
-    (breakfast("HONEY"), breakfast(all_but_cream), "Coil it"),
-    (Recipe {}, breakfast(all_but_cream), "Coil it"),
-  )
-  tab = open_studio(wheel: shown)
-  if button != "Mend it" { tab.type("Your word", "wheel") }
-  tab.store(:local, "studio", save_with(newer), is_heard: false)
-  tab.click(button)
-  expect tab.stored(:local, "studio") == save_with(newer)
-  expect tab.has_text(css("body"), "The pot has changed in another tab")
-  if button != "Mend it" { expect tab.value("Your word") == "wheel" }
-  if button == "Coil it" {
-    expect reading(tab, "#outlook") == "WHEEL would reach the top and leave out CREAM."
-  }
 }

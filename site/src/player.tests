@@ -110,3 +110,5 @@ pub fn open_entries(tab: BrowserTab) -> Text {
   tab.click("Cancel")
   open.join(" ")
 }
+
+pub const pot_has_changed = "The pot has changed in another tab"

@@ -58,7 +58,7 @@ test "the right words fill nothing on a free pot, on another order, or past the 
   expect not Recipe { ..filled, mends: [5, 5] }.is_filled()
 }
 
-test "a commission allows three hints, and the last again at the same height" {
+test "a commission allows three hints, and asking again on the same words is free" {
   var recipe = breakfast("")
   for word in ["HONEY", "CREAM", "APT"] {
     for _ in 0..2 {
@@ -85,7 +85,7 @@ test "a hint on other words of the same height is a new hint" {
   expect recipe.hints == [5, 5, 5] and recipe.hinted_words() == [["HONEY"], ["TABLE"], ["STILL"]]
 }
 
-test "a save that has only the heights of its hints gives the last again, and no other" {
+test "in a save that has only the heights of its hints, those tell which words had one" {
   var recipe = Recipe { ..breakfast("HONEY CREAM"), hints: [0, 5, 10] }
   expect recipe.hinted_words() == [[], ["HONEY"], ["HONEY", "CREAM"]] and recipe.allows_hint()
   expect recipe.add("APT") and not recipe.allows_hint()

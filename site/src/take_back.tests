@@ -1,7 +1,9 @@
 import test_tabs { BrowserTab, TestColor, css, wait }
 import ./examples { example }
 import ./helpers { all_but_cream, almost_a_vase, breakfast, free_pot, wordiest_pot }
-import ./player { Pointer, open_studio, order, play, press_at, reading, save_with, scene_colors }
+import ./player {
+  Pointer, open_studio, order, play, pot_has_changed, press_at, reading, save_with, scene_colors,
+}
 import ./recipe { Recipe }
 import ./wheel { first_turn, is_gold, second_turn }
 
@@ -182,7 +184,7 @@ test "Take back, in a tab that has missed a save, only catches up" {
   tab.store(:local, "studio", save_with(Recipe { words: ["LIP", "LIFT", "FIRE"] }), is_heard: false)
   tab.click("Take back")
   expect reading(tab, "#height") == "11 of 120 letters" and tab.value("Your word") == "CLA"
-  expect tab.has_text(css("body"), "The pot has changed in another tab")
+  expect tab.has_text(css("body"), pot_has_changed)
   tab.click("Take back")
   expect reading(tab, "#height") == "7 of 120 letters" and tab.value("Your word") == "FIRE"
 
