@@ -141,6 +141,26 @@ test "a lost best comes back from its pot on the shelf, and outlasts smashing th
   expect bests(tab)[1] == best and tab.count(css(".shelf li")) == 0
 }
 
+test "a best that another tab's book lacks is saved again before its pot is smashed" {
+  set_time_limit(2m)
+  tab = open_studio()
+  choose_new(tab, "Breakfast")
+  act(tab, "{two_in_6} shelve")
+  tab.store(:local, "book", `{"bests":[]}`)
+  expect bests(tab)[1] == "Best: ★★☆ in 6 words"
+  smash_first_bowl(tab)
+  tab.reload()
+  expect bests(tab)[1] == "Best: ★★☆ in 6 words" and tab.count(css(".shelf li")) == 0
+}
+
+test "a filling that was saved without the book is saved in it as soon as a tab sees it" {
+  tab = open_studio()
+  is_heard = each(true, false)
+  tab.store(:local, "studio", save_with(breakfast(two_in_6)), is_heard: is_heard)
+  if not is_heard { tab.reload() }
+  expect stored_bests(tab) == [(2, 6), none]
+}
+
 // Storage that is full.
 
 test "a best that there was no room for is saved when its pot is shelved" {
@@ -209,6 +229,16 @@ test "a book that can't be read is left alone, and the player is told" {
   tab.reload()
   expect tab.has_text(css("body"), "Your bests couldn’t be read")
   expect tab.stored(:local, "book") == "\{"
+}
+
+test "shelving a filled pot replaces a book that can't be read, and a glaze or the sound doesn't" {
+  tab = open_studio(wheel: breakfast(two_in_6))
+  tab.store(:local, "book", "\{")
+  tab.reload()
+  act(tab, "glaze mute")
+  expect tab.stored(:local, "book") == "\{"
+  act(tab, "shelve")
+  expect stored_bests(tab) == [(2, 6), none] and tab.stored(:local, "book.unread") == "\{"
 }
 
 test "a shelved pot's best shows beside a book that can't be read, and waits for a filling" {

@@ -15,6 +15,14 @@ test "the start of a word offers its unused endings" {
   expect tab.value("Your word") == "TILL"
 }
 
+test "at most six are offered, the shortest first, and never the word that's been typed" {
+  tab = open_studio()
+  tab.type("Your word", "ST")
+  expect tab.texts(role(:option)) == ["STAG", "STAR", "STAY", "STEM", "STEP", "STEW"]
+  tab.type("Your word", "MOON")
+  expect tab.texts(role(:option)) == ["MOONBEAM", "MOONLIGHT"]
+}
+
 test "a completion can be picked by a click, a tap or the arrows, and isn't played" {
   set_time_limit(2m)
   pointer = each(Pointer.mouse, Pointer.finger)

@@ -1,6 +1,8 @@
 // What can be seen together, in windows of each size.
 import test_tabs { BrowserTab, css }
-import ./helpers { all_but_cream, almost_a_vase, free_pot, made_for, wordiest_pot }
+import ./helpers {
+  all_but_cream, all_but_grandmother, almost_a_vase, breakfast, free_pot, made_for, wordiest_pot,
+}
 import ./player { Pointer, is_in_window, open_studio, play, reading }
 import ./recipe { Recipe }
 
@@ -67,6 +69,17 @@ test "in a short window, the dial, the order, its warning and the field are seen
   expect reading(tab, "#outlook").starts_with("WATER would reach the top")
   expect reading(tab, "#verdict") == "WATER would steady it to 8.7."
   expect_all_in_view(tab, width, height)
+}
+
+test "in a short window, a finished pot has the whole width, and no dial or lean" {
+  tab = open_studio(wheel: breakfast(all_but_grandmother), size: (844, 390), pointer: :finger)
+  expect tab.is_visible(css("#dial")) and tab.is_visible(css("#lean"))
+  play(tab, "grandmother")
+  expect not tab.is_visible(css("#dial")) and not tab.is_visible(css("#lean"))
+  (picture, ending) = (tab.bounding_box(css("#wheel")), tab.bounding_box(css(".ending")))
+  expect picture.width == ending.width and picture.y + picture.height <= ending.y
+  expect reading(tab, "#outcome") == "6 words, average lean 7.7, no hints"
+  expect reading(tab, "#delivery") == "Filled Breakfast. A new best!"
 }
 
 // These are on each side of every size at which the layout changes.

@@ -108,6 +108,22 @@ test "on a phone, the book leaves Start, its warning and the switch in view" {
   }
 }
 
+test "a message moves to the top while New pot is open, so that it doesn't cover Start" {
+  tab = open_studio(wheel: free_pot(:vase, "CLAY"), size: (390, 664))
+  tab.store(:local, "studio", save_with(free_pot(:vase, "CLAY KILN")), is_heard: false)
+  tab.click("Hint")
+  expect tab.is_visible("The pot has changed in another tab. Here it is now.")
+  at_bottom = tab.bounding_box(css(".toasts"))
+  expect is_in_window(at_bottom, 390, 664) and at_bottom.y > 500.0
+
+  tab.click("New pot")
+  at_top = tab.bounding_box(css(".toasts"))
+  expect is_in_window(at_top, 390, 100) and not at_top.overlaps(tab.bounding_box("Start"))
+  expect tab.is_visible("The pot has changed in another tab. Here it is now.")
+  tab.click("Cancel")
+  expect tab.bounding_box(css(".toasts")) == at_bottom
+}
+
 test "on a phone, the commission that Start would begin is in view, and is never a locked one" {
   tab = open_studio(wheel: made_for(:entry(:market), ""))
   tab.resize(390, 568)

@@ -24,6 +24,13 @@ test "each missing word is forecast for now, or for straight after the word in h
   }
 }
 
+test "a daily commission is headed by its date, even a leap day" {
+  tab = open_studio()
+  tab.store(:local, "studio", `{"wheel":{"form":"bottle","commission":{"daily":"2028-02-29"}}}`)
+  expect reading(tab, ".order h2") == "February 29, 2028"
+  expect order(tab) == "ANCHOR 21.0 topples | GOBLIN 18.0 topples | COPPER 17.4 topples"
+}
+
 test "by eye, the ordered words have no figure and no warning of toppling" {
   tab = open_studio(wheel: Recipe { ..breakfast(""), is_by_eye: true })
   for typed in ["", "lip", "cream", "mummy"] {

@@ -1,6 +1,7 @@
 // How the page saves and loads its pots. bests.tests has the same for the book.
 import json
-import test_tabs { becomes_true, css }
+import test_tabs { BrowserTab, becomes_true, css }
+import ./examples { example }
 import ./helpers { breakfast, free_pot, two_in_6 }
 import ./player { bests, choose_new, open_entries, open_studio, play, reading, save_with }
 import ./recipe { Recipe }
@@ -17,6 +18,25 @@ test "the pot outlasts a reload, and two tabs work on the same one" {
   play(second, "kiln")
   first.reload()
   expect reading(first, "#lean") == "10.4 of 15 allowed"
+}
+
+test "a hint and a mend are saved in just this text, and still count once it's read back" {
+  set_time_limit(2m)
+  tab = open_studio()
+  play(tab, "lip")
+  tab.click("Hint")
+  expect tab.value("Your word") == "WATERCOLOR"
+  play(tab, "lift mummy")
+  tab.click("Mend it")
+  tab.click("Take back")
+  expect tab.stored(:local, "studio")
+    == `{"wheel":{"form":"vase","words":["LIP"],"glaze":"celadon","is_by_eye":false,"hints":[3],`
+      + `"mends":[7],"words_at_hints":[["LIP"]],"seams_left":[]},"shelf":[],"shelved_count":0}`
+
+  tab.reload()
+  tab.click("Hint")
+  play(tab, example(:vase).words[1..].join(" "))
+  expect reading(tab, "#outcome") == "27 words, average lean 8.7, 1 hint, 1 mend"
 }
 
 // Saves from older releases.
@@ -67,6 +87,30 @@ test "a save from before commissions has free pots, even a bowl with HONEY and C
   expect not tab.has_text(css("body"), "Breakfast")
   choose_new(tab, "Bowl")
   expect open_entries(tab) == "Breakfast Market" and bests(tab)[1] == "Not filled yet"
+}
+
+test "a save from before Take back keeps its hints for the words that they were on" {
+  set_time_limit(2m)
+  tab = open_studio()
+  old_save = `{"wheel":{"form":"bowl","words":["HONEY","CREAM"],"hints":[5,10],"mends":[10],`
+    + `"commission":{"entry":"breakfast"}}}`
+  tab.store(:local, "studio", old_save)
+  tab.reload()
+  expect reading(tab, "#allowance") == "1 hint and no mends left"
+  tab.click("Take back")
+  tab.reload()
+  expect_hint(tab, "GINGER", "1 hint")
+  play(tab, "table")
+  expect_hint(tab, "ARCHITECTURE", "no hints")
+  tab.click("Take back")
+  play(tab, "cream")
+  expect_hint(tab, "ILL", "no hints")
+}
+
+fn expect_hint(tab: BrowserTab, word: Str, left: Str) {
+  tab.click("Hint")
+  expect tab.value("Your word") == word
+  expect reading(tab, "#allowance") == "{left} and no mends left"
 }
 
 // Saves that can't be read.

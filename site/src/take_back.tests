@@ -82,6 +82,19 @@ test "the ending counts a hint and a mend whose words were taken back" {
   expect reading(tab, "#outcome") == "27 words, average lean 8.7, 1 hint, 1 mend"
 }
 
+test "on a bare wheel, two mends are counted, and taking back a third collapse isn't" {
+  set_time_limit(2m)
+  tab = open_studio(wheel: free_pot(:bowl, ""))
+  for button in ["Mend it", "Mend it", "Take back"] {
+    play(tab, "mummy")
+    tab.click(button)
+  }
+
+  play(tab, "ENCYCLOPEDIA PHOTOGRAPHER BUTTERSCOTCH BRILLIANT THUNDERSTORM")
+  expect tab.is_visible("A masterly bowl")
+  expect reading(tab, "#outcome") == "5 words, average lean 1.5, no hints, 2 mends"
+}
+
 test "a pot looks just as it did before the word that's taken back" {
   set_time_limit(2m)
   tab = open_studio(wheel: free_pot(:vase, "LIP LIFT FIRE"))
