@@ -7,6 +7,22 @@ import ./studio { Piece }
 
 const open_unfilled_count = 2
 
+// All that decides which of two fillings is the better.
+data Score { grade: Grade, word_count: Int }
+
+fn score_of(recipe: Recipe) -> Score {
+  pot = recipe.pot()
+  Score { grade: grade_of(pot), word_count: pot.coils.size }
+}
+
+fn Score.beats(self, other: Score) -> Bool {
+  claim result
+    == (@grade.stars > other.grade.stars
+      or (@grade.stars == other.grade.stars and @word_count < other.word_count))
+
+  (@grade.stars, other.word_count) > (other.grade.stars, @word_count)
+}
+
 pub data Filling {
   grade: Grade,
   word_count: Int,
@@ -14,20 +30,14 @@ pub data Filling {
   shelved_before: Int,
 }
 
+fn Filling.score(self) -> Score { Score { grade: @grade, word_count: @word_count } }
+
 // A pot that may hold a best, and how many were shelved before it.
 pub data Candidate { recipe: Recipe, shelved_before: Int }
 
-pub fn filling_of(recipe: Recipe, shelved_before: Int) -> Filling {
-  pot = recipe.pot()
-  Filling { grade: grade_of(pot), word_count: pot.coils.size, shelved_before }
-}
-
-fn Filling.beats(self, other: Filling) -> Bool {
-  claim result
-    == (@grade.stars > other.grade.stars
-      or (@grade.stars == other.grade.stars and @word_count < other.word_count))
-
-  (@grade.stars, other.word_count) > (other.grade.stars, @word_count)
+fn Candidate.filling(self) -> Filling {
+  score = score_of(@recipe)
+  Filling { grade: score.grade, word_count: score.word_count, shelved_before: @shelved_before }
 }
 
 pub type Book { bests: Map<Commission, Filling> = Map() }
@@ -54,7 +64,7 @@ pub fn Book.dates_filled(self) -> Int { @bests.count((commission, _) => commissi
 
 // Whether the book has a best that's at least as good as this pot, if the pot filled anything.
 pub fn Book.covers(self, recipe: Recipe) -> Bool {
-  spec made = filling_of(recipe, 0)
+  spec made = score_of(recipe)
   claim result
     == (not recipe.is_filled()
       or (recipe.commission is some(ordered)
@@ -64,17 +74,20 @@ pub fn Book.covers(self, recipe: Recipe) -> Bool {
 
   commission = recipe.commission else return true
   not recipe.is_filled()
-    or (@best(commission) is some(best) and not filling_of(recipe, 0).beats(best))
+    or (@best(commission) is some(best) and not score_of(recipe).beats(best.score()))
 }
 
 // Does nothing unless the pot fills its commission, and better than any before it.
-pub fn Book.record(edit self, recipe: Recipe, shelved_before: Int) {
-  spec filling = filling_of(recipe, shelved_before)
+pub fn Book.record(edit self, candidate: Candidate) {
+  spec recipe = candidate.recipe
+  spec filling = candidate.filling()
   claim if not recipe.is_filled() { identical(self, old self) }
   claim if recipe.is_filled() and recipe.commission is some(commission) {
     @best(commission) == match (old self).best(commission) {
-      some(was) => if filling.beats(was) { filling } else { was }
-      none => filling
+      some(was) if filling.grade.stars < was.grade.stars => was
+      some(was)
+        if filling.grade.stars == was.grade.stars and filling.word_count >= was.word_count => was
+      else => filling
     }
   }
 
@@ -82,10 +95,10 @@ pub fn Book.record(edit self, recipe: Recipe, shelved_before: Int) {
     recipe.commission == other or @best(other) == (old self).best(other)
   }
 
-  commission = recipe.commission else return
-  if not recipe.is_filled() { return }
-  made = filling_of(recipe, shelved_before)
-  if @best(commission) is some(best) and not made.beats(best) { return }
+  commission = candidate.recipe.commission else return
+  if not candidate.recipe.is_filled() { return }
+  made = candidate.filling()
+  if @best(commission) is some(best) and not made.score().beats(best.score()) { return }
   @bests[commission] = made
 }
 
@@ -95,7 +108,7 @@ pub fn Book.record_all(edit self, candidates: [Candidate]) {
     every commission: Commission { @best(commission) == (old self).best(commission) }
   }
 
-  for candidate in candidates { @record(candidate.recipe, candidate.shelved_before) }
+  for candidate in candidates { @record(candidate) }
 }
 
 // The shelved pots that did better than the book says. Only a save that was edited by hand numbers
@@ -114,9 +127,9 @@ pub fn Book.uncovered(self, shelf: [Piece]) -> List<Candidate> {
     .map(piece => Candidate { recipe: piece.recipe, shelved_before: max(piece.number, 1) - 1 })
 }
 
-pub fn Book.has_as_best(self, recipe: Recipe, shelved_before: Int) -> Bool {
-  commission = recipe.commission else return false
-  recipe.is_filled() and @best(commission) == filling_of(recipe, shelved_before)
+pub fn Book.has_as_best(self, candidate: Candidate) -> Bool {
+  commission = candidate.recipe.commission else return false
+  candidate.recipe.is_filled() and @best(commission) == candidate.filling()
 }
 
 fn Book.has_filled(self, entry: Entry) -> Bool { @bests.has(:entry(entry)) }

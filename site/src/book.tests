@@ -12,11 +12,13 @@ test "the best has the most stars, and then the fewest words, and a tie isn't a 
     (two_in_8, true, (2, 8)), (two_in_6, true, (2, 6)), (two_in_8, false, (2, 6)),
     (three_in_8, true, (3, 8)), (two_in_6, false, (3, 8)), (three_in_8, false, (3, 8)),
   ]
-  for shelved, (text, is_new_best, best) in made {
+  for shelved_before, (text, is_new_best, best) in made {
+    candidate = Candidate { recipe: breakfast(text), shelved_before }
+
     // Recording a pot twice is the same as recording it once.
     for _ in 0..2 {
-      book.record(breakfast(text), shelved)
-      expect book.has_as_best(breakfast(text), shelved) == is_new_best
+      book.record(candidate)
+      expect book.has_as_best(candidate) == is_new_best
       expect best_breakfast(book) == best
     }
   }
@@ -26,10 +28,13 @@ test "the best has the most stars, and then the fewest words, and a tie isn't a 
 
 test "a pot that fills nothing isn't recorded" {
   var book = Book()
-  book.record(Recipe { ..breakfast(each(two_in_8, two_in_6, three_in_8)), commission: none }, 0)
-  book.record(breakfast("{all_but_cream} WHEEL"), 0)
-  book.record(breakfast("{all_but_cream} TILT CREAM"), 0)
-  book.record(breakfast("HONEY CREAM"), 0)
+  recipes = [
+    Recipe { ..breakfast(each(two_in_8, two_in_6, three_in_8)), commission: none },
+    breakfast("{all_but_cream} WHEEL"),
+    breakfast("{all_but_cream} TILT CREAM"),
+    breakfast("HONEY CREAM"),
+  ]
+  for recipe in recipes { book.record(Candidate { recipe, shelved_before: 0 }) }
   expect book == Book()
 }
 

@@ -24,7 +24,8 @@ pub live is_book_unreadable = @saved_book.is_unreadable
 pub live recipe = @saved.value.wheel
 pub live shelf = @saved.value.shelf
 pub live pot = @recipe.pot()
-pub live is_new_best = @book.has_as_best(@recipe, @saved.value.shelved_count)
+live on_wheel = Candidate { recipe: @recipe, shelved_before: @saved.value.shelved_count }
+pub live is_new_best = @book.has_as_best(@on_wheel)
 
 // The pots whose bests couldn't be saved yet. They stay here even if they're smashed.
 var waiting: List<Candidate> = []
@@ -35,10 +36,7 @@ live uncovered_on_shelf = @saved_book.value.uncovered(@shelf)
 // Every pot that may hold a best which the storage lacks.
 live unsaved: List<Candidate> = {
   var found = copy @uncovered_on_shelf
-  if not @saved_book.value.covers(@recipe) {
-    found.push(Candidate { recipe: @recipe, shelved_before: @saved.value.shelved_count })
-  }
-
+  if not @saved_book.value.covers(@recipe) { found.push(@on_wheel) }
   @waiting + found.filter(candidate => not @waiting.has(candidate))
 }
 

@@ -1,5 +1,5 @@
 import json
-import ./book { Book }
+import ./book { Book, Candidate }
 import ./examples { example }
 import ./forms { Form }
 import ./glazes { Glaze }
@@ -194,7 +194,7 @@ fn expect_plain_game(steps: [Step]) {
       :glaze(glaze) => studio.wheel.glaze = glaze
     }
 
-    book.record(studio.wheel, studio.shelved_count)
+    book.record(Candidate { recipe: studio.wheel, shelved_before: studio.shelved_count })
     if plain.filling() is some(filling) and filling > (best else (0, 0)) { best = filling }
     expect book.best(:entry(:breakfast)).map(it => (it.grade.stars, -it.word_count)) == best
     expect json.decode<Book>(json.encode(book)) == book
