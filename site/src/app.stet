@@ -11,8 +11,8 @@ import ./new_pot { NewPotDialog }
 import ./order { Order }
 import ./readings { Readings }
 import ./room { Room }
+import ./saves
 import ./shelf { Shelf, ask_to_discard }
-import ./sound
 import ./speaker { BrowserSpeaker, Speaker }
 import ./studio { Studio }
 
@@ -25,13 +25,13 @@ claim never uses Studio.discard except [ask_to_discard]
 claim never uses Studio.scrap except [game.ask_to_scrap]
 
 // The shelf's claims are about a studio's methods, so nothing may swap in an empty one.
-claim never uses Studio.new except [game.saved]
+claim never uses Studio.new except [saves.saved_studio]
 
 // Nor an empty book, which would lose the bests.
-claim never uses Book.new except [game.saved_book]
+claim never uses Book.new except [saves.saved_book]
 
-// The pots are only saved by way of change_studio, which saves the bests with them.
-claim never uses Storage.set except [game.change_studio, game.save_bests, sound.toggle]
+// The pots and the sound are only saved by the functions that save the bests with them.
+claim never uses Storage.set except [saves.change_studio, saves.toggle_sound, saves.write_book]
 
 view Page() {
   var is_choosing = false
@@ -49,14 +49,10 @@ view Page() {
       <button
         class="ghost icon"
         aria-label="Sound"
-        aria-pressed={sound.is_on}
-        on.click={
-          sound.toggle()
-          // This saves too, so there may be room now for a best that's waiting.
-          game.keep_bests()
-        }
+        aria-pressed={saves.is_sound_on}
+        on.click={saves.toggle_sound()}
       >
-        <Icon name={if sound.is_on { icons.volume_2 } else { icons.volume_x }}/>
+        <Icon name={if saves.is_sound_on { icons.volume_2 } else { icons.volume_x }}/>
       </button>
       <button class="ghost" aria-label="How to play" on.click={@is_reading_help = true}>
         <Icon name={icons.circle_question_mark}/>
@@ -68,13 +64,13 @@ view Page() {
       </button>
       <button on.click={@is_choosing = true}><Icon name={icons.amphora}/>"New pot"</button>
     </header>
-    if game.is_save_unreadable {
+    if saves.is_studio_unreadable {
       <p class="alert warning" role="alert">
         "Your saved pots couldn’t be read. If a newer version of the game saved them, reload the "
         "page. If you play on, that save will be put aside, and what’s here will take its place."
       </p>
     }
-    if game.is_book_unreadable {
+    if saves.is_book_unreadable {
       <p class="alert warning" role="alert">
         "Your bests couldn’t be read. If a newer version of the game saved them, reload the page. "
         "If you fill a commission, they’ll be put aside, and what’s here will take their place."

@@ -5,6 +5,7 @@ import ./glazes { Glaze }
 import ./grade { grade_of }
 import ./phrases
 import ./postcard { SavePicture }
+import ./saves
 import ./surface { glazed }
 import ./take_back { TakeBack }
 
@@ -45,7 +46,7 @@ pub view Finish(on.another) {
     if phrases.delivery(game.recipe) is some(delivery) {
       <p id="delivery" class={if game.recipe.is_filled() { "success" } else { "warning" }}>
         {delivery}
-        if game.is_new_best { " " <b>"A new best!"</b> }
+        if saves.is_new_best { " " <b>"A new best!"</b> }
       </p>
     }
     <p class="inscription">{phrases.inscription(game.pot.coils)}</p>

@@ -9,6 +9,7 @@ import ./examples { example }
 import ./forms { Form }
 import ./game
 import ./portrait { Portrait }
+import ./saves
 
 fn local_today() -> Date {
   locale.local_date(Clock.now()) else panic("a browser knows its own time zone")
@@ -22,7 +23,7 @@ pub view NewPotDialog(on.close) {
   // The last pot's job may no longer be on offer.
   live job: Job = match @chosen {
     :ordered(:daily(_)) => :ordered(:daily(@today))
-    :ordered(:entry(entry)) if not game.book.is_open(entry) => :free(entry.form)
+    :ordered(:entry(entry)) if not saves.book.is_open(entry) => :free(entry.form)
     else => @chosen
   }
 
@@ -75,7 +76,7 @@ pub view NewPotDialog(on.close) {
           <Offer
             commission={:entry(entry)}
             title={entry.title}
-            is_open={game.book.is_open(entry)}
+            is_open={saves.book.is_open(entry)}
             job={@job}
             on.choose={@chosen = value}
           />
@@ -115,7 +116,7 @@ view Offer(commission: Commission, title: Str, is_open: Bool, job: Job, on.choos
     </span>
     <small class="words">{commission.words().join(" ")}</small>
     <small class="best">
-      if game.book.best(commission) is some(best) {
+      if saves.book.best(commission) is some(best) {
         "Best: "
         <Stars count={best.grade.stars}/>
         " in {best.word_count} words"
@@ -126,7 +127,7 @@ view Offer(commission: Commission, title: Str, is_open: Bool, job: Job, on.choos
         "Locked"
       }
       if commission is :daily(_) {
-        " · {game.book.dates_filled().with_noun("date", "dates")} filled"
+        " · {saves.book.dates_filled().with_noun("date", "dates")} filled"
       }
     </small>
   </label>

@@ -1,5 +1,4 @@
 // How the page saves and loads its pots. bests.tests has the same for the book.
-import json
 import test_tabs { BrowserTab, becomes_true, css }
 import ./examples { example }
 import ./helpers { breakfast, free_pot, two_in_6 }
@@ -80,8 +79,8 @@ test "a save from before commissions has free pots, even a bowl with HONEY and C
   set_time_limit(2m)
   bowl = json.fill(`{"form": "bowl", "words": ?}`, breakfast(two_in_6).words)
   tab = open_studio()
-  shelf = "[\{\"number\": 1, \"recipe\": {bowl}}]"
-  tab.store(:local, "studio", "\{\"wheel\": {bowl}, \"shelf\": {shelf}, \"shelved_count\": 1}")
+  pieces = "[\{\"number\": 1, \"recipe\": {bowl}}]"
+  tab.store(:local, "studio", "\{\"wheel\": {bowl}, \"shelf\": {pieces}, \"shelved_count\": 1}")
   tab.reload()
   expect reading(tab, ".ending h2") == "A steady bowl" and tab.count(css(".shelf li")) == 1
   expect not tab.has_text(css("body"), "Breakfast")

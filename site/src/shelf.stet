@@ -7,16 +7,17 @@ import ./grade { grade_of }
 import ./phrases
 import ./portrait { Portrait }
 import ./postcard { SavePicture }
+import ./saves
 import ./studio { Piece }
 
 pub view Shelf() {
   <section class="shelf" aria-label="Your shelf" tabindex="-1">
     <h2>"Your shelf"</h2>
-    if game.shelf.is_empty() {
+    if saves.shelf.is_empty() {
       <p class="muted">"A finished pot comes here when you start the next one."</p>
     }
     <ul>
-      for piece in game.shelf.reversed() { <ShelvedPot piece={piece}/> }
+      for piece in saves.shelf.reversed() { <ShelvedPot piece={piece}/> }
     </ul>
   </section>
 }

@@ -1,8 +1,8 @@
 // Each letter sounds a note as it's laid, and heavier letters are lower.
-import storage
 import ./letters { weight }
 import ./motion { letters_a_second }
 import ./pot { Stage }
+import ./saves
 import ./speaker { Note, Speaker }
 
 // A pentatonic scale, in hertz, for the weights from 1 to 9.
@@ -10,21 +10,16 @@ const scale = [587.3, 523.3, 440.0, 392.0, 329.6, 293.7, 261.6, 220.0, 196.0]
 const fanfare = [392.0, 523.3, 659.3, 784.0, 1046.5]
 const groan = [147.0, 123.0, 98.0, 73.0]
 
-live muted = storage.slot("muted", false)
-pub live is_on = not @muted.value
-
-pub fn toggle() { @muted.set(@is_on) }
-
 // Notes are scheduled ahead, and another tab can turn the sound off too.
 task keep_quiet {
-  run while not @is_on
+  run while not saves.is_sound_on
 
   Speaker.hush()
 }
 
 // `stage` is what the word has brought the pot to.
 pub fn play_word(word: Str, stage: Stage) {
-  if not @is_on { return }
+  if not saves.is_sound_on { return }
   var notes = List<Note>(), delay = 0.0
   for letter in word.bytes {
     notes.push(Note { pitch: scale[weight(letter) - 1], delay, length: 0.3 })
