@@ -1,7 +1,9 @@
 // The canvas that shows the wheel from above.
 import browser
+import ./device
 import ./dial_picture { draw_dial, tip_of }
 import ./game
+import ./hand
 import ./paint { Point }
 
 // The time in which the arrow covers about two thirds of its way to a new lean.
@@ -16,14 +18,14 @@ pub view Dial() {
 
   // The dial rests once its arrow has arrived, until something changes.
   task redraw {
-    restart on game.pot, game.held_letters, game.forecast, @reset_count
+    restart on game.pot, hand.letters, hand.forecast, @reset_count
 
     var last_frame = await Window.next_frame()
     pen = document.element("canvas#dial").get_context("2d") else return
     loop {
-      has_arrived = game.prefers_stillness() or @tip.distance_to(@target) < 0.002
+      has_arrived = device.prefers_stillness() or @tip.distance_to(@target) < 0.002
       if has_arrived { @tip = @target }
-      draw_dial(pen, game.pot, @tip, game.held_letters, game.forecast)
+      draw_dial(pen, game.pot, @tip, hand.letters, hand.forecast)
       if has_arrived { return }
 
       now = await Window.next_frame()

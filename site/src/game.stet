@@ -1,52 +1,17 @@
-// The page's state: the pot on the wheel, and the word in the player's hand.
+// The pot on the wheel, and the player's moves.
 import widgets/dialog
 import widgets/toasts
 import ./commissions { Job }
 import ./glazes { Glaze }
+import ./hand
 import ./hint
-import ./lean { Lean, position_count }
-import ./phrases
 import ./recipe { Recipe }
 import ./saves
 import ./sound
 import ./studio { Studio }
-import ./words
 
 pub live recipe = saves.wheel
 pub live pot = @recipe.pot()
-
-// A phone's keyboard would cover the dial, so there the field never takes the focus by itself.
-pub var has_touch_screen = Window.matches_media("(pointer: coarse)")
-
-pub var typed = ""
-pub live word = words.tidy(@typed)
-pub live is_playable = @pot.refusal(@word) is none
-
-// The letters to sketch on the pot and the dial, even before they make a word.
-pub live held_letters: Text = if @pot.stage() == :growing and words.is_all_letters(@word) {
-  @word.first_bytes(position_count)
-} else {
-  ""
-}
-
-pub live forecast: Lean? = if @is_playable and not @recipe.is_by_eye {
-  @pot.clay.lean_with(@word)
-} else {
-  none
-}
-
-// Whether the word in hand has been entered. Until then, it may just be unfinished.
-var was_entered = false
-pub live complaint = if @was_entered { phrases.objection(@pot, @word) } else { none }
-
-pub fn hold(text: Str) {
-  @typed = text
-  @was_entered = false
-}
-
-pub fn invite_typing() {
-  if not @has_touch_screen { Window.focus("word") }
-}
 
 // A tab can miss another's save. The player chose by the pot that this one shows, so if that's no
 // longer the pot on the wheel, this only catches up, and returns false.
@@ -69,13 +34,13 @@ fn say_pot_has_changed() {
 pub fn hold_hint() {
   if not @recipe.allows_hint() { return }
   best = hint.best_word(@pot) else return
-  if change_shown_pot(it => it.wheel.count_hint()) { hold(best) }
+  if change_shown_pot(it => it.wheel.count_hint()) { hand.hold(best) }
 }
 
 pub fn play() {
-  held = copy @word
-  @was_entered = true
-  if not @is_playable { return }
+  held = copy hand.word
+  hand.enter()
+  if not hand.is_playable { return }
 
   // A commission has few mends, and words to leave out, so it takes no word that was chosen blind.
   shown = copy @recipe
@@ -87,7 +52,7 @@ pub fn play() {
   }
 
   saves.let_filling_replace_unreadable_book()
-  hold("")
+  hand.hold("")
   sound.play_word(held, @pot.stage())
 }
 
@@ -96,7 +61,7 @@ pub fn mend() { change_shown_pot(it => it.wheel.mend()) }
 pub fn take_back() {
   if not @recipe.allows_take_back() { return }
   last_word = copy @pot.coils[@pot.coils.size - 1].word
-  if change_shown_pot(it => it.wheel.take_back()) { hold(last_word) }
+  if change_shown_pot(it => it.wheel.take_back()) { hand.hold(last_word) }
 }
 
 pub fn glaze_with(glaze: Glaze) { change_shown_pot(it => it.wheel.glaze = glaze) }
@@ -125,12 +90,12 @@ pub action ask_to_scrap(job: Job, is_by_eye: Bool) {
   if not is_agreed { return }
   agreed_to = copy @asked_about
   if agreed_to is some(old_pot) and saves.change_studio(it => it.scrap(old_pot, job, is_by_eye)) {
-    hold("")
+    hand.hold("")
   } else {
     say_pot_has_changed()
   }
 
-  invite_typing()
+  hand.invite_typing()
 }
 
 pub fn start(job: Job, is_by_eye: Bool) {
@@ -140,12 +105,10 @@ pub fn start(job: Job, is_by_eye: Bool) {
   }
 
   saves.let_filling_replace_unreadable_book()
-  if change_shown_pot(it => it.start(job, is_by_eye)) { hold("") }
-  invite_typing()
+  if change_shown_pot(it => it.start(job, is_by_eye)) { hand.hold("") }
+  hand.invite_typing()
 }
 
 pub fn start_again() { start(@recipe.job(), @recipe.is_by_eye) }
 
 pub fn discard(number: Int) { saves.change_studio(it => it.discard(number)) }
-
-pub fn prefers_stillness() -> Bool { Window.matches_media("(prefers-reduced-motion: reduce)") }

@@ -2,15 +2,15 @@
 import icons { Icon }
 import ./commissions { Commission }
 import ./game
+import ./hand
 import ./outlook
 import ./phrases
-import ./tray { offer_to_play }
 
 pub view Order(commission: Commission) {
   live is_growing = game.pot.stage() == :growing
   live is_forecast = @is_growing and not game.recipe.is_by_eye
   live missing = commission.missing_from(game.pot)
-  live left_out = outlook.left_out(commission, game.pot, game.word, game.recipe.is_by_eye)
+  live left_out = outlook.left_out(commission, game.pot, hand.word, game.recipe.is_by_eye)
 
   <section class="order" aria-label="The commission">
     <h2>{phrases.title(commission)}</h2>
@@ -26,11 +26,11 @@ pub view Order(commission: Commission) {
           } else {
             <button
               class="plain tile"
-              aria-pressed={game.word == word}
+              aria-pressed={hand.word == word}
               disabled={not @is_growing}
               on.click={
-                game.hold(word)
-                offer_to_play(event)
+                hand.hold(word)
+                hand.offer_to_play(event)
               }
             >
               <b>{word}</b>
@@ -44,14 +44,14 @@ pub view Order(commission: Commission) {
       <p id="outlook" role="status">
         if not @left_out.is_empty() {
           <strong class="warning">
-            "{game.word} would reach the top and leave out {phrases.listing(@left_out)}."
+            "{hand.word} would reach the top and leave out {phrases.listing(@left_out)}."
           </strong>
         } else if @missing.is_empty() {
           "Every word is placed. Now reach the top."
         } else if not @is_forecast {
           "Place every word before the top."
-        } else if outlook.looks_past(game.pot, game.word) and @missing != [game.word] {
-          "The lean that each would leave straight after {game.word}."
+        } else if outlook.looks_past(game.pot, hand.word) and @missing != [hand.word] {
+          "The lean that each would leave straight after {hand.word}."
         } else {
           "The lean that each would leave if played now."
         }
@@ -61,7 +61,7 @@ pub view Order(commission: Commission) {
 }
 
 view Forecast(word: Str) {
-  lean = outlook.forecast(game.pot, game.word, word)
+  lean = outlook.forecast(game.pot, hand.word, word)
   would_topple = lean.passes(game.pot.form.limit)
 
   <small class.danger={would_topple}>

@@ -1,7 +1,7 @@
 // The bench and a collapse each have this button in the same spot, so it can be pressed again.
 import icons { Icon }
 import ./game
-import ./tray { offer_to_play }
+import ./hand
 
 // Stet drops the rest of a double click whose first half has put another control in its place. That
 // should stay so for Keep it and Mend it, so it's only waived while this runs.
@@ -21,7 +21,7 @@ pub view TakeBack() {
     on.click={
       await_next_press()
       game.take_back()
-      offer_to_play(event)
+      hand.offer_to_play(event)
       if event.click_count == 0 { keep_focus() }
     }
   >

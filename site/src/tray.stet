@@ -2,19 +2,14 @@
 import icons { Icon }
 import ./deal { deal }
 import ./game
+import ./hand
 import ./letters { heaviest, letters_weighing, weight }
 
 const seed_count = 1_000_000
 
-// After a click of the mouse, Enter plays the word. Someone who is tabbing through the words keeps
-// their place.
-pub fn offer_to_play(click: PointerEvent) {
-  if click.click_count > 0 { game.invite_typing() }
-}
-
 pub view Tray() {
   var seed = Random.below(seed_count)
-  live hand = deal(game.pot, @seed)
+  live dealt = deal(game.pot, @seed)
 
   <div class="tools">
     <span class="muted">"Or try one of these"</span>
@@ -26,21 +21,21 @@ pub view Tray() {
       disabled={not game.recipe.allows_hint()}
       on.click={
         game.hold_hint()
-        offer_to_play(event)
+        hand.offer_to_play(event)
       }
     >
       <Icon name={icons.lightbulb}/>"Hint"
     </button>
   </div>
   <div class="tray" role="group" aria-label="Words to try">
-    for word in @hand {
+    for word in @dealt {
       <button
         class="plain"
         aria-label={word}
-        aria-pressed={game.word == word}
+        aria-pressed={hand.word == word}
         on.click={
-          game.hold(word)
-          offer_to_play(event)
+          hand.hold(word)
+          hand.offer_to_play(event)
         }
       >
         for index, letter in word.bytes key index {

@@ -1,7 +1,9 @@
 // The main canvas, on which the pot spins. Dragging or the arrow keys turn it by hand.
 import browser
 import extra/gestures
+import ./device
 import ./game
+import ./hand
 import ./motion
 import ./paint { angle_of }
 import ./shape { Pose, resting_pose }
@@ -25,7 +27,7 @@ pub view Wheel() {
     var drawn: Scene? = none
     loop {
       surface = surface_of(game.recipe, @pose.fired)
-      scene = Scene { pot: game.pot, pose: @pose, surface, held: game.held_letters }
+      scene = Scene { pot: game.pot, pose: @pose, surface, held: hand.letters }
       if fit_to_screen(canvas) or @is_wiped or drawn != scene { draw_scene(pen, scene) }
       @is_wiped = false
       drawn = scene
@@ -34,7 +36,7 @@ pub view Wheel() {
       // A hidden tab gets no frames, so limit the gap.
       seconds = min(now - last_frame, 250.0) / 1000.0
       last_frame = now
-      @pose = if game.prefers_stillness() {
+      @pose = if device.prefers_stillness() {
         Pose { ..resting_pose(game.pot), spin: @pose.spin }
       } else {
         motion.advanced(@pose, game.pot, seconds)
