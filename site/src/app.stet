@@ -12,6 +12,7 @@ import ./order { Order }
 import ./readings { Readings }
 import ./room { Room }
 import ./saves
+import ./scrap
 import ./shelf { Shelf, ask_to_discard }
 import ./speaker { BrowserSpeaker, Speaker }
 import ./studio { Studio }
@@ -22,7 +23,7 @@ with Speaker = BrowserSpeaker {}
 claim never uses Studio.discard except [ask_to_discard]
 
 // An unfinished pot of 12 letters or more can only be scrapped by way of its question.
-claim never uses Studio.scrap except [game.ask_to_scrap]
+claim never uses Studio.scrap except [scrap.ask]
 
 // The shelf's claims are about a studio's methods, so nothing may swap in an empty one.
 claim never uses Studio.new except [saves.saved_studio]

@@ -1,12 +1,11 @@
 // The pot on the wheel, and the player's moves.
-import widgets/dialog
 import widgets/toasts
 import ./commissions { Job }
 import ./glazes { Glaze }
 import ./hand
 import ./hint
-import ./recipe { Recipe }
 import ./saves
+import ./scrap
 import ./sound
 import ./studio { Studio }
 
@@ -27,7 +26,7 @@ fn change_shown_pot(make_change: pure fn(edit Studio)) -> ignorable Bool {
   is_current
 }
 
-fn say_pot_has_changed() {
+pub fn say_pot_has_changed() {
   toasts.show("The pot has changed in another tab. Here it is now.")
 }
 
@@ -66,41 +65,9 @@ pub fn take_back() {
 
 pub fn glaze_with(glaze: Glaze) { change_shown_pot(it => it.wheel.glaze = glaze) }
 
-// The pot that the latest question was about, until another tab changes the wheel. Even if that tab
-// goes on to play the same words, they make another pot.
-var asked_about: Recipe? = none
-
-pub fn forget_changed_pot() {
-  if @asked_about != @recipe { @asked_about = none }
-}
-
-// This is an action so that the question stays, even if the button that asked it has gone.
-pub action ask_to_scrap(job: Job, is_by_eye: Bool) {
-  skip if running
-
-  @asked_about = @recipe
-  is_agreed = await dialog.confirm(
-    "Scrap this {@recipe.form.name}?",
-    detail: "It can’t be brought back.",
-    accept: "Scrap it",
-    decline: "Keep it",
-    is_destructive: true,
-  )
-
-  if not is_agreed { return }
-  agreed_to = copy @asked_about
-  if agreed_to is some(old_pot) and saves.change_studio(it => it.scrap(old_pot, job, is_by_eye)) {
-    hand.hold("")
-  } else {
-    say_pot_has_changed()
-  }
-
-  hand.invite_typing()
-}
-
 pub fn start(job: Job, is_by_eye: Bool) {
   if @pot.needs_yes_to_scrap() {
-    ask_to_scrap(job, is_by_eye)
+    scrap.ask(job, is_by_eye)
     return
   }
 

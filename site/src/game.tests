@@ -3,6 +3,7 @@ import test_tabs { css }
 import ./examples { example }
 import ./helpers { all_but_cream, breakfast, free_pot }
 import ./player { open_studio, pot_has_changed, reading, save_with }
+import ./recipe { Recipe }
 
 with test_tabs
 

@@ -6,7 +6,7 @@
 import json
 import storage
 import ./book { Book, Candidate }
-import ./game
+import ./scrap
 import ./studio { Studio }
 
 live saved_studio = storage.slot("studio", Studio(), on.outside_change: hear_other_tab())
@@ -51,7 +51,7 @@ tested claim @book.covers(@wheel) and every piece in @shelf { @book.covers(piece
 task recover_bests { save_bests() }
 
 fn hear_other_tab() {
-  game.forget_changed_pot()
+  scrap.forget_changed_pot()
   save_bests()
 }
 

@@ -1,10 +1,8 @@
-// The question that's asked before a pot is scrapped.
 import json
 import test_tabs { css, role }
 import ./examples { example }
 import ./helpers { almost_a_vase, breakfast, free_pot }
 import ./player { choose_new, open_studio, play, pot_has_changed, reading, save_with }
-import ./recipe { Recipe }
 import ./studio { Studio }
 
 with test_tabs
