@@ -13,17 +13,19 @@ pub live recipe = saves.wheel
 pub live pot = @recipe.pot()
 
 // A tab can miss another's save. The player chose by the pot that this one shows, so if that's no
-// longer the pot on the wheel, this only catches up, and returns false.
-fn change_shown_pot(make_change: pure fn(edit Studio)) -> ignorable Bool {
+// longer the pot on the wheel, this only catches up, and returns none.
+fn change_shown_pot<R: Owned>(
+  make_change: pure fn(edit Studio) -> R,
+  or_any_free_pot: Bool = false,
+) -> ignorable R? {
   shown = copy @recipe
-  is_current = saves.change_studio(it => {
-    if it.wheel != shown { return false }
-    make_change(edit it)
-    true
+  answer = saves.change_studio(it => {
+    may_change = it.wheel == shown or (or_any_free_pot and it.wheel.commission is none)
+    if may_change { some(make_change(edit it)) } else { none }
   })
 
-  if not is_current { say_pot_has_changed() }
-  is_current
+  if answer is none { say_pot_has_changed() }
+  answer
 }
 
 pub fn say_pot_has_changed() {
@@ -33,7 +35,7 @@ pub fn say_pot_has_changed() {
 pub fn hold_hint() {
   if not @recipe.allows_hint() { return }
   best = hint.best_word(@pot) else return
-  if change_shown_pot(it => it.wheel.count_hint()) { hand.hold(best) }
+  if change_shown_pot(it => it.wheel.count_hint()) is not none { hand.hold(best) }
 }
 
 pub fn play() {
@@ -41,14 +43,10 @@ pub fn play() {
   hand.enter()
   if not hand.is_playable { return }
 
-  // A commission has few mends, and words to leave out, so it takes no word that was chosen blind.
-  shown = copy @recipe
-  if not saves.change_studio(
-    it => (it.wheel.commission is none or it.wheel == shown) and it.wheel.add(held)
-  ) {
-    if @recipe.commission is not none { say_pot_has_changed() }
-    return
-  }
+  // A word that was chosen blind can come off a free pot again. A commission has few mends, and
+  // words to leave out, so it takes no such word.
+  is_added = change_shown_pot(it => it.wheel.add(held), or_any_free_pot: true) else return
+  if not is_added { return }
 
   saves.let_filling_replace_unreadable_book()
   hand.hold("")
@@ -60,7 +58,7 @@ pub fn mend() { change_shown_pot(it => it.wheel.mend()) }
 pub fn take_back() {
   if not @recipe.allows_take_back() { return }
   last_word = copy @pot.coils[@pot.coils.size - 1].word
-  if change_shown_pot(it => it.wheel.take_back()) { hand.hold(last_word) }
+  if change_shown_pot(it => it.wheel.take_back()) is not none { hand.hold(last_word) }
 }
 
 pub fn glaze_with(glaze: Glaze) { change_shown_pot(it => it.wheel.glaze = glaze) }
@@ -72,7 +70,7 @@ pub fn start(job: Job, is_by_eye: Bool) {
   }
 
   saves.let_filling_replace_unreadable_book()
-  if change_shown_pot(it => it.start(job, is_by_eye)) { hand.hold("") }
+  if change_shown_pot(it => it.start(job, is_by_eye)) is not none { hand.hold("") }
   hand.invite_typing()
 }
 

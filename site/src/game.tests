@@ -67,3 +67,12 @@ test "on a free pot, a tab that's behind plays on top of the word that it has mi
   tab.reload()
   expect reading(tab, "#lean b") == "8.3" and reading(tab, "#height") == "13 of 120 letters"
 }
+
+test "if that pot refuses the word, it stays in hand, and only the verdict says why" {
+  tab = open_studio()
+  tab.type("Your word", "clay")
+  tab.store(:local, "studio", save_with(free_pot(:vase, "CLAY")), is_heard: false)
+  tab.click("Coil it")
+  expect reading(tab, "#verdict") == "CLAY is already in this pot."
+  expect tab.value("Your word") == "clay" and not tab.has_text(css("body"), pot_has_changed)
+}
