@@ -13,19 +13,71 @@ pub data Recipe {
   // These hold how many letters the pot had at each hint, and after each mend. They only grow.
   hints: List<Int> = [],
   mends: List<Int> = [],
-  // The words that the pot had at each hint. A save from before Take back has only the heights.
+  // Only the functions under "The saved form of hints and mends" use these two.
   words_at_hints: List<List<Text>>? = none,
-  // The mends that still show. Until a word is taken back, they all do.
   seams_left: List<Int>? = none,
   // A free pot has none.
   commission: Commission? = none,
 }
 
+// The saved form of hints and mends
+//
+// At first a pot only lost a word to a mend, so the heights in `hints` and `mends` said everything:
+// which words each hint was for, and where each seam was. Take back ended that, and added
+// `words_at_hints` and `seams_left`. In either, none means to go by the heights, as an older save
+// has to. Players' saves have both forms, and the heights still give the counts.
+
+// The words that the pot had at each hint.
+fn Recipe.hinted_words(self) -> List<List<Text>> {
+  claim if @words_at_hints is some(recorded) { result == recorded }
+  claim if @words_at_hints is none and @hints.is_empty() { result.is_empty() }
+
+  if @words_at_hints is some(recorded) { return recorded }
+  var found = List<List<Text>>(), height = 0
+  for count in 0..=@words.size {
+    if @hints.has(height) { found.push(@words[..count]) }
+    if count < @words.size { height += @words[count].size }
+  }
+
+  found
+}
+
+// The heights of the mends that still show.
+pub fn Recipe.seams(self) -> List<Int> { @seams_left else @mends }
+
+fn Recipe.record_hint(edit self, pot: Pot) {
+  @words_at_hints = @hinted_words() + [pot.words()]
+  @hints.push(pot.clay.letters.size)
+}
+
+fn Recipe.record_mend(edit self, height: Int) {
+  @mends.push(height)
+  if edit @seams_left is some(seams) { seams.push(height) }
+}
+
+// This has to come before a word is taken back, while the heights still tell the words.
+fn Recipe.record_hinted_words(edit self) { @words_at_hints = @hinted_words() }
+
+fn Recipe.remove_seams_above(edit self, height: Int) {
+  @seams_left = @seams().filter(seam => seam <= height)
+}
+
+// A shelved pot gets no more hints, and the words under its old ones would slow every save.
+pub fn Recipe.for_shelf(self) -> Recipe {
+  claim identical(result, Recipe { ..self, words_at_hints: none })
+
+  Recipe { ..self, words_at_hints: none }
+}
+
+pub spec fn Recipe.has_no_hints_or_mends(self) -> Bool {
+  @hints.is_empty() and @mends.is_empty() and @words_at_hints is none and @seams().is_empty()
+}
+
+// The rules
+
 pub fn Recipe.job(self) -> Job {
   if @commission is some(commission) { :ordered(commission) } else { :free(@form) }
 }
-
-pub fn Recipe.seams(self) -> List<Int> { @seams_left else @mends }
 
 // Saved words may have been changed by hand, so this stops at the first that the rules refuse.
 pub fn Recipe.pot(self) -> Pot {
@@ -82,21 +134,6 @@ pub fn Recipe.is_filled(self) -> Bool {
     and @mends.size <= mends_allowed
 }
 
-// Before Take back, a pot never lost a word from under a hint, so the heights tell the words.
-fn Recipe.hinted_words(self) -> List<List<Text>> {
-  claim if @words_at_hints is some(recorded) { result == recorded }
-  claim if @words_at_hints is none and @hints.is_empty() { result.is_empty() }
-
-  if @words_at_hints is some(recorded) { return recorded }
-  var found = List<List<Text>>(), height = 0
-  for count in 0..=@words.size {
-    if @hints.has(height) { found.push(@words[..count]) }
-    if count < @words.size { height += @words[count].size }
-  }
-
-  found
-}
-
 fn Recipe.has_hint_here(self) -> Bool {
   claim result == @hinted_words().has(@pot().words())
 
@@ -132,9 +169,21 @@ pub fn Recipe.count_hint(edit self) {
   claim if @commission is not none and (old @hints).size <= 3 { @hints.size <= 3 }
 
   if not @allows_hint() or @has_hint_here() { return }
+  @record_hint(@pot())
+}
+
+// Returns the height that's left.
+fn Recipe.remove_last_word(edit self) -> Int {
+  spec before = (old self).pot()
+  proved require not @pot().coils.is_empty()
+  claim @words == before.words()[..before.coils.size - 1]
+  claim result == letters_of(before.coils[..before.coils.size - 1]).size
+  claim identical(self, Recipe { ..old self, words: @words })
+
   pot = @pot()
-  @words_at_hints = @hinted_words() + [pot.words()]
-  @hints.push(pot.clay.letters.size)
+  last = pot.coils.size - 1
+  @words.truncate(last)
+  pot.clay.letters.size - pot.coils[last].word.size
 }
 
 // Takes off the word that toppled the pot. A pot that's standing keeps all its words.
@@ -156,14 +205,10 @@ pub fn Recipe.mend(edit self) {
   // Mending never spoils a commission.
   claim if @commission is not none and (old @mends).size <= 1 { @mends.size <= 1 }
 
-  pot = @pot()
-  if pot.stage() != :collapsed or not @allows_mend() { return }
-  @words.truncate(pot.coils.size - 1)
-  proof builds_again(@pot(), pot)
-  place = @pot().clay.letters.size
-  @mends.push(place)
-  if edit @seams_left is some(seams) { seams.push(place) }
-  proof builds_again(@pot(), pot)
+  if @pot().stage() != :collapsed or not @allows_mend() { return }
+  height = @remove_last_word()
+  @record_mend(height)
+  proof builds_again(@pot(), before)
 }
 
 // Taking off the word that toppled a commission is a mend, and it only has one of those.
@@ -214,13 +259,9 @@ pub fn Recipe.take_back(edit self) {
   claim if @commission is not none { @pot().stage() == before.stage() }
 
   if not @allows_take_back() { return }
-
-  // An old save's heights are about to stop telling which words its hints were for.
-  @words_at_hints = @hinted_words()
-  pot = @pot()
-  @words.truncate(pot.coils.size - 1)
-  proof builds_again(@pot(), pot)
-  height = @pot().clay.letters.size
-  @seams_left = @seams().filter(seam => seam <= height)
-  proof builds_again(@pot(), pot)
+  @record_hinted_words()
+  proof builds_again(@pot(), before)
+  height = @remove_last_word()
+  @remove_seams_above(height)
+  proof builds_again(@pot(), before)
 }

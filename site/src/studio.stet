@@ -31,8 +31,7 @@ pub fn Studio.start(edit self, job: Job, is_by_eye: Bool) {
 
   // Starting a pot never loses a finished one, and never shelves any other.
   claim if (old @wheel).pot().stage() == :finished {
-    recipe = Recipe { ..old @wheel, words_at_hints: none }
-    @shelf == old @shelf + [Piece { number: @shelved_count, recipe }]
+    @shelf == old @shelf + [Piece { number: @shelved_count, recipe: (old @wheel).for_shelf() }]
   } else {
     @shelf == old @shelf
   }
@@ -46,10 +45,8 @@ pub fn Studio.start(edit self, job: Job, is_by_eye: Bool) {
   pot = @wheel.pot()
   if pot.needs_yes_to_scrap() { return }
   if pot.stage() == :finished {
-    // A shelved pot gets no more hints, and the words under its old ones would slow every save.
-    @wheel.words_at_hints = none
     @shelved_count += 1
-    @shelf.push(Piece { number: @shelved_count, recipe: @wheel })
+    @shelf.push(Piece { number: @shelved_count, recipe: @wheel.for_shelf() })
   }
 
   @wheel = Recipe { form: job.form(), is_by_eye, commission: job.commission() }
@@ -72,10 +69,7 @@ spec fn is_bare(wheel: Recipe, job: Job, is_by_eye: Bool) -> Bool {
     and wheel.is_by_eye == is_by_eye
     and wheel.glaze == :celadon
     and wheel.words.is_empty()
-    and wheel.hints.is_empty()
-    and wheel.mends.is_empty()
-    and wheel.words_at_hints is none
-    and wheel.seams().is_empty()
+    and wheel.has_no_hints_or_mends()
 }
 
 pub fn Studio.discard(edit self, number: Int) {
