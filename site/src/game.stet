@@ -13,19 +13,26 @@ pub live recipe = saves.wheel
 pub live pot = @recipe.pot()
 
 // A tab can miss another's save. The player chose by the pot that this one shows, so if that's no
-// longer the pot on the wheel, this only catches up, and returns none.
-fn change_shown_pot<R: Owned>(
-  make_change: pure fn(edit Studio) -> R,
+// longer the pot on the wheel, this only catches up. It returns false then, or if the change does.
+fn try_on_shown_pot(
+  try_change: pure fn(edit Studio) -> Bool,
   or_any_free_pot: Bool = false,
-) -> ignorable R? {
+) -> Bool {
   shown = copy @recipe
-  answer = saves.change_studio(it => {
+  is_changed = saves.change_studio(it => {
     may_change = it.wheel == shown or (or_any_free_pot and it.wheel.commission is none)
-    if may_change { some(make_change(edit it)) } else { none }
+    if may_change { some(try_change(edit it)) } else { none }
   })
 
-  if answer is none { say_pot_has_changed() }
-  answer
+  if is_changed is none { say_pot_has_changed() }
+  is_changed else false
+}
+
+fn change_shown_pot(make_change: pure fn(edit Studio)) -> ignorable Bool {
+  try_on_shown_pot(it => {
+    make_change(edit it)
+    true
+  })
 }
 
 pub fn say_pot_has_changed() {
@@ -35,7 +42,7 @@ pub fn say_pot_has_changed() {
 pub fn hold_hint() {
   if not @recipe.allows_hint() { return }
   best = hint.best_word(@pot) else return
-  if change_shown_pot(it => it.wheel.count_hint()) is not none { hand.hold(best) }
+  if change_shown_pot(it => it.wheel.count_hint()) { hand.hold(best) }
 }
 
 pub fn play() {
@@ -45,8 +52,7 @@ pub fn play() {
 
   // A word that was chosen blind can come off a free pot again. A commission has few mends, and
   // words to leave out, so it takes no such word.
-  is_added = change_shown_pot(it => it.wheel.add(held), or_any_free_pot: true) else return
-  if not is_added { return }
+  if not try_on_shown_pot(it => it.wheel.add(held), or_any_free_pot: true) { return }
 
   saves.let_filling_replace_unreadable_book()
   hand.hold("")
@@ -58,7 +64,7 @@ pub fn mend() { change_shown_pot(it => it.wheel.mend()) }
 pub fn take_back() {
   if not @recipe.allows_take_back() { return }
   last_word = copy @pot.coils[@pot.coils.size - 1].word
-  if change_shown_pot(it => it.wheel.take_back()) is not none { hand.hold(last_word) }
+  if change_shown_pot(it => it.wheel.take_back()) { hand.hold(last_word) }
 }
 
 pub fn glaze_with(glaze: Glaze) { change_shown_pot(it => it.wheel.glaze = glaze) }
@@ -70,7 +76,7 @@ pub fn start(job: Job, is_by_eye: Bool) {
   }
 
   saves.let_filling_replace_unreadable_book()
-  if change_shown_pot(it => it.start(job, is_by_eye)) is not none { hand.hold("") }
+  if change_shown_pot(it => it.start(job, is_by_eye)) { hand.hold("") }
   hand.invite_typing()
 }
 
