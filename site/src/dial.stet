@@ -1,5 +1,6 @@
 // The canvas that shows the wheel from above.
 import browser
+import ./canvas { redraw_when_restored }
 import ./device
 import ./dial_picture { draw_dial, tip_of }
 import ./game
@@ -13,19 +14,20 @@ pub view Dial() {
   live target = tip_of(game.pot.clay.lean, game.pot.form.limit)
   var tip = @target
 
-  // A browser that resets its graphics gives the canvas back blank.
-  var reset_count = 0
+  fn draw(pen: CanvasRenderingContext2D) {
+    draw_dial(pen, game.pot, @tip, hand.letters, hand.forecast)
+  }
 
   // The dial rests once its arrow has arrived, until something changes.
   task redraw {
-    restart on game.pot, hand.letters, hand.forecast, @reset_count
+    restart on game.pot, hand.letters, hand.forecast
 
     var last_frame = await Window.next_frame()
     pen = document.element("canvas#dial").get_context("2d") else return
     loop {
       has_arrived = device.prefers_stillness() or @tip.distance_to(@target) < 0.002
       if has_arrived { @tip = @target }
-      draw_dial(pen, game.pot, @tip, hand.letters, hand.forecast)
+      draw(pen)
       if has_arrived { return }
 
       now = await Window.next_frame()
@@ -40,6 +42,6 @@ pub view Dial() {
     height="720"
     role="img"
     aria-label="The wheel from above, with an arrow for the lean and a red circle for the limit"
-    on.mount={element.on_contextrestored(_ => @reset_count += 1)}
+    on.mount={redraw_when_restored(element, pen => draw(pen))}
   ></canvas>
 }

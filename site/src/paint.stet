@@ -1,4 +1,4 @@
-// Points, colors and plain shapes, for both canvases.
+// Points, colors and plain shapes, for any picture.
 import browser
 import math { tau }
 import ./lean { position_count }

@@ -1,5 +1,6 @@
 // A still picture of a finished pot.
 import browser
+import ./canvas { redraw_when_restored }
 import ./pot_picture { draw_pot }
 import ./recipe { Recipe }
 import ./shape { resting_pose }
@@ -15,18 +16,12 @@ pub view Portrait(recipe: Recipe, ...canvas) {
     width="368"
     height="576"
     aria-hidden="true"
-    on.mount={await keep_drawn(element, recipe)}
+    on.mount={
+      if element.get_context("2d") is some(pen) { draw_portrait(pen, recipe) }
+      redraw_when_restored(element, pen => draw_portrait(pen, recipe))
+    }
     ...
   ></canvas>
-}
-
-// A browser that resets its graphics gives the canvas back blank.
-fn keep_drawn(canvas: HTMLCanvasElement, take recipe: Recipe) {
-  pen = canvas.get_context("2d") else return
-  loop {
-    draw_portrait(pen, recipe)
-    _ = await canvas.next_contextrestored()
-  }
 }
 
 fn draw_portrait(pen: CanvasRenderingContext2D, recipe: Recipe) {

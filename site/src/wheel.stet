@@ -1,6 +1,7 @@
 // The main canvas, on which the pot spins. Dragging or the arrow keys turn it by hand.
 import browser
 import extra/gestures
+import ./canvas { redraw_when_restored }
 import ./device
 import ./game
 import ./hand
@@ -15,21 +16,21 @@ const radians_a_pixel = 0.008
 pub view Wheel() {
   var pose = resting_pose(game.pot)
   var pointers = gestures.Pointers.new()
-  var is_wiped = false
   live word_count = game.pot.coils.size.with_noun("word", "words")
+
+  fn scene_now() -> Scene {
+    surface = surface_of(game.recipe, @pose.fired)
+    Scene { pot: game.pot, pose: @pose, surface, held: hand.letters }
+  }
 
   fn animate(canvas: HTMLCanvasElement) {
     pen = canvas.get_context("2d") else return
-
-    // A browser that resets its graphics gives the canvas back blank.
-    canvas.on_contextrestored(_ => @is_wiped = true)
+    redraw_when_restored(canvas, restored => draw_scene(restored, scene_now()))
     var last_frame = await Window.next_frame()
     var drawn: Scene? = none
     loop {
-      surface = surface_of(game.recipe, @pose.fired)
-      scene = Scene { pot: game.pot, pose: @pose, surface, held: hand.letters }
-      if fit_to_screen(canvas) or @is_wiped or drawn != scene { draw_scene(pen, scene) }
-      @is_wiped = false
+      scene = scene_now()
+      if fit_to_screen(canvas) or drawn != scene { draw_scene(pen, scene) }
       drawn = scene
       now = await Window.next_frame()
 
