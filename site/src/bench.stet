@@ -5,7 +5,8 @@ import ./game
 import ./hand
 import ./phrases
 import ./take_back { TakeBack }
-import ./tray { Tray, WeightKey }
+import ./tray { Tray }
+import ./weight_key { WeightKey }
 import ./words
 
 const most_completions = 6

@@ -27,7 +27,6 @@ p { margin: 0 }
 .with-take-back h2 { align-self: end; margin: 0; font-size: 1.4rem; line-height: 1.05 }
 .with-take-back #outcome { align-self: center }
 
-.stars { margin-right: 0.5rem; color: #f2c14e; letter-spacing: 0.1em }
 .inscription { color: #cdb69b; font: italic 0.95rem/1.45 var(--serif) }
 
 .glazes { display: flex; flex-wrap: wrap; gap: 0.5rem 0.25rem }

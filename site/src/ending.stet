@@ -6,6 +6,7 @@ import ./grade { grade_of }
 import ./phrases
 import ./postcard { SavePicture }
 import ./saves
+import ./stars { Stars }
 import ./surface { glazed }
 import ./take_back { TakeBack }
 
@@ -68,10 +69,4 @@ pub view Finish(on.another) {
       <SavePicture recipe={game.recipe} label="Save a picture"/>
     </div>
   </section>
-}
-
-pub view Stars(count: Int) {
-  <span class="stars" role="img" aria-label="{count} of 3 stars">
-    "{"★".repeat(count)}{"☆".repeat(3 - count)}"
-  </span>
 }

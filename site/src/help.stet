@@ -1,5 +1,5 @@
 import widgets/dialog
-import ./tray { WeightKey }
+import ./weight_key { WeightKey }
 import ./words
 
 pub view HelpDialog(on.close) {

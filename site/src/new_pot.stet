@@ -4,12 +4,12 @@ import locale
 import time { Date }
 import widgets/dialog
 import ./commissions { Commission, Entry, Job }
-import ./ending { Stars }
 import ./examples { example }
 import ./forms { Form }
 import ./game
 import ./portrait { Portrait }
 import ./saves
+import ./stars { Stars }
 
 fn local_today() -> Date {
   locale.local_date(Clock.now()) else panic("a browser knows its own time zone")

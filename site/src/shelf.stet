@@ -1,13 +1,13 @@
 // The player's finished pots, newest first.
 import icons { Icon }
 import widgets/dialog
-import ./ending { Stars }
 import ./game
 import ./grade { grade_of }
 import ./phrases
 import ./portrait { Portrait }
 import ./postcard { SavePicture }
 import ./saves
+import ./stars { Stars }
 import ./studio { Piece }
 
 pub view Shelf() {

@@ -1,9 +1,9 @@
-// Words to try with a click, and the key to the letters' weights.
+// Words to try with a click.
 import icons { Icon }
 import ./deal { deal }
 import ./game
 import ./hand
-import ./letters { heaviest, letters_weighing, weight }
+import ./letters { weight }
 
 const seed_count = 1_000_000
 
@@ -44,15 +44,4 @@ pub view Tray() {
       </button>
     }
   </div>
-}
-
-pub view WeightKey() {
-  <dl class="key" aria-label="What the letters weigh">
-    for heft in 1..=heaviest {
-      <div>
-        <dt style.--weight={heft}>"{heft}"</dt>
-        <dd>{letters_weighing(heft).utf8_lossy()}</dd>
-      </div>
-    }
-  </dl>
 }

@@ -79,9 +79,3 @@ test "the lumps under a word in the tray are sized by its letters' weights" {
     expect style == "--weight: {plain_lean([letter]).to_fixed(0)};"
   }
 }
-
-test "the key gives every letter's weight" {
-  tab = open_studio()
-  expect reading(tab, ".key dt") == "1 | 2 | 3 | 4 | 5 | 6 | 7 | 8 | 9"
-  expect reading(tab, ".key dd") == "I | JL | FTY | CEPV | AKSUXZ | DHNOR | BGQ | W | M"
-}

@@ -1,0 +1,7 @@
+// A grade, as the ending, the shelf and the book show it.
+
+pub view Stars(count: Int) {
+  <span class="stars" role="img" aria-label="{count} of 3 stars">
+    "{"★".repeat(count)}{"☆".repeat(3 - count)}"
+  </span>
+}
