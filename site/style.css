@@ -31,7 +31,7 @@ body { background: #1a1310 }
 .page > .alert { margin-bottom: 1rem }
 
 /* New pot is so tall that a toast at the bottom would cover Start. */
-:root:has(.new-pot) .toasts { --toasts-inset: 1rem 1rem auto auto }
+.toasts.at-top { --toasts-inset: 1rem 1rem auto auto }
 
 h1 { font-size: 1.75rem; font-weight: 500 }
 h2 { font: 500 1.4rem var(--serif) }

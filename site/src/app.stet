@@ -93,7 +93,7 @@ view Page() {
     </main>
     <Shelf/>
     <dialog.ConfirmDialog/>
-    <toasts.ToastList/>
+    <toasts.ToastList class.at-top={@is_choosing}/>
     if @is_reading_help { <HelpDialog on.close={@is_reading_help = false}/> }
     if @is_choosing { <NewPotDialog on.close={@is_choosing = false}/> }
   </div>
