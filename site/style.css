@@ -11,9 +11,7 @@
   --line: #45342a;
   --raised: #2a1f19;
   --completions-height: 2.5rem;
-
-  /* This is room for the longest verdict, so that Take back doesn't move when it changes. */
-  --verdict-height: 1.3rem;
+  --bench-gap: 0.6rem;
 }
 
 /* Stet's look makes options taller for a finger. */
@@ -78,8 +76,52 @@ main.commissioned {
 
 .completions [role="option"] { font: 600 0.95rem var(--serif); letter-spacing: 0.05em }
 
+/* Take back has to keep its spot from one press to the next, or the second press would miss it.
+   It takes all five of these to keep it still, so if you change one, run take_back.tests. The
+   smaller screens, further down, set these heights again as they need to. */
+:root {
+  --advice-height: 6em;
+  --outlook-height: 2.4em;
+  --verdict-height: 1.3rem;
+  --shelf-height: auto;
+}
+
+/* 1. The advice has room for its longest wording. A free pot's collapse gives no advice, so there
+      readings.stet leaves the paragraph empty. */
+.readings .advice { min-height: var(--advice-height) }
+
+/* 2. So does the line under a commission's words, for its longest warning. */
+#outlook { min-height: var(--outlook-height) }
+
+/* 3. So does the verdict. */
+#verdict { min-height: var(--verdict-height) }
+
+/* 4. A free pot's collapse is laid out as the bench is. Its heading takes the verdict's place, and
+      the card has no frame to push the button in. */
+.ending.with-take-back {
+  grid-template: var(--verdict-height) auto / auto 1fr;
+  align-content: start;
+  gap: var(--bench-gap);
+  padding: 0;
+  border: 0;
+  background: none;
+}
+
+.with-take-back > :is(h2, .muted, .row) { grid-column: 1 / -1 }
+.with-take-back h2 { align-self: end; margin: 0; font-size: 1.4rem; line-height: 1.05 }
+.with-take-back #outcome { align-self: center }
+
+/* 5. On a narrow screen, the shelf keeps the page's end well below Take back. Otherwise a tray that
+      lost a row would shorten the page, and so scroll it. */
+.page > .shelf { min-height: var(--shelf-height) }
+
 /* On a narrow screen, the pot and the dial share the top, so both show while a word is chosen. */
 @media (max-width: 60rem), (max-height: 28rem) {
+  :root {
+    --advice-height: 2.9em;
+    --shelf-height: calc(100dvh - 20rem);
+  }
+
   .page { max-width: 44rem; padding: 0.6rem 0.75rem 2rem }
   .page > header { gap: 0.1rem; margin-bottom: 0.6rem }
   h1 { font-size: clamp(1rem, 4.4vw, 1.6rem) }
@@ -103,9 +145,6 @@ main.commissioned {
   /* The dial leaves room for all that's between it and the bottom of the field. */
   main > #dial { max-width: max(10rem, 100dvh - 20rem); justify-self: center }
 
-  /* The page's end is kept well below Take back, or a tray that lost a row would scroll it. */
-  .page > .shelf { min-height: calc(100dvh - 20rem) }
-
   /* A finished pot gets the whole width. */
   main.finished { grid-template: "room" 24rem "bench" auto / minmax(0, 1fr) }
   main.finished.commissioned { grid-template-areas: "room" "order" "bench" }
@@ -121,6 +160,11 @@ main.commissioned {
   .page > header hgroup p { order: 1; flex: 1 0 calc(100% - 9rem); margin: 0; line-height: 1.25 }
   .page > header .commissions { order: 2; height: 1.9rem; min-height: 0; padding-block: 0; font-size: 0.8rem }
   .motto { display: none }
+}
+
+/* On the smallest phones, the longest warning takes three lines. */
+@media (max-width: 22rem) {
+  :root { --outlook-height: 3.6em }
 }
 
 /* In a short window, the dial goes beside the field, and the pot under the dial. */

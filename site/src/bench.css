@@ -1,5 +1,5 @@
-.bench { grid-area: bench; display: grid; align-content: start; gap: 0.6rem }
-p { align-content: end; min-height: var(--verdict-height); margin: 0; line-height: 1.2; outline: none }
+.bench { grid-area: bench; display: grid; align-content: start; gap: var(--bench-gap) }
+p { align-content: end; margin: 0; line-height: 1.2; outline: none }
 form { display: flex; flex-direction: row; align-items: stretch; gap: 0.5rem; max-width: none }
 
 /* The completions open here. The room is always kept, so that no button moves from under a click. */

@@ -12,21 +12,6 @@
 h2 { font-size: 1.7rem; outline: none }
 p { margin: 0 }
 
-/* Take back has to be just where the bench has it, so the heading takes the verdict's place, and
-   the card has no frame to push it in. */
-.with-take-back {
-  grid-template: var(--verdict-height) auto / auto 1fr;
-  align-content: start;
-  gap: 0.6rem;
-  padding: 0;
-  border: 0;
-  background: none;
-}
-
-.with-take-back > :is(h2, .muted, .row) { grid-column: 1 / -1 }
-.with-take-back h2 { align-self: end; margin: 0; font-size: 1.4rem; line-height: 1.05 }
-.with-take-back #outcome { align-self: center }
-
 .inscription { color: #cdb69b; font: italic 0.95rem/1.45 var(--serif) }
 
 .glazes { display: flex; flex-wrap: wrap; gap: 0.5rem 0.25rem }

@@ -10,6 +10,7 @@ import ./stars { Stars }
 import ./surface { glazed }
 import ./take_back { TakeBack }
 
+// If this has Take back, its layout is one of the five things in style.css that keep that still.
 pub view Collapse() {
   last_word = game.pot.coils.last()?.word else return
   lean = phrases.lean_figure(game.pot.clay.lean, game.pot.form.limit)

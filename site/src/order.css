@@ -24,10 +24,4 @@ button.tile[aria-pressed="true"] { border-color: #f0a56e; background: #553320 }
 .placed { border-color: var(--line); background: none; color: var(--success) }
 b { font: 600 min(1rem, 3.4vw) / 1.2 var(--serif) }
 small { font-size: min(0.8rem, 3.3vw); line-height: 1.2; font-variant-numeric: tabular-nums }
-
-/* There's room for the longest warning, so that Take back doesn't move when one comes or goes. */
-#outlook { min-height: 2.4em; line-height: 1.2 }
-
-@media (max-width: 22rem) {
-  #outlook { min-height: 3.6em }
-}
+#outlook { line-height: 1.2 }

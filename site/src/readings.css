@@ -5,11 +5,11 @@ dt { color: var(--muted-foreground); font-size: 0.72rem; letter-spacing: 0.12em;
 dd { margin: 0; color: var(--muted-foreground); font-size: 0.85rem; white-space: nowrap }
 b { color: var(--cream); font: 500 2rem/1.1 var(--serif); font-variant-numeric: lining-nums tabular-nums }
 progress { width: 100%; height: 0.35rem }
-p { min-height: 6em; font-size: 0.875rem; line-height: 1.45 }
+p { font-size: 0.875rem; line-height: 1.45 }
 
 @media (max-width: 60rem), (max-height: 28rem) {
   .readings { gap: 0.35rem }
   dl { grid-template-columns: auto auto; justify-content: space-between }
   b { font-size: 1.4rem }
-  p { min-height: 2.9em; margin: 0 }
+  p { margin: 0 }
 }

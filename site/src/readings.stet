@@ -26,10 +26,10 @@ pub view Readings() {
     </dl>
     <progress aria-label="Height" max={form.letters_needed()} value={placed}></progress>
     if game.pot.stage() == :growing {
-      <p id="advice">{phrases.advice(game.pot)}</p>
+      <p id="advice" class="advice">{phrases.advice(game.pot)}</p>
     } else if game.recipe.allows_take_back() {
-      // The advice's room is kept, so that Take back doesn't move when it returns.
-      <p></p>
+      // This is one of the five things in style.css that keep Take back still.
+      <p class="advice"></p>
     }
   </div>
 }

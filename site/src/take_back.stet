@@ -1,4 +1,5 @@
 // The bench and a collapse each have this button in the same spot, so it can be pressed again.
+// style.css has the five things that keep it there.
 import icons { Icon }
 import ./game
 import ./hand
