@@ -34,8 +34,21 @@ body { background: #1a1310 }
 h1 { font-size: 1.75rem; font-weight: 500 }
 h2 { font: 500 1.4rem var(--serif) }
 
+/* The dial gets the room that the rest leaves, and these are what each part needs, with its gaps.
+   They size only the dial, so if a part grows, measure it again. The sums add a little to spare. */
+:root {
+  --header-needs: 5.5rem;
+  --readings-need: 6.5rem; /* when they're under the dial */
+  --order-needs: 6.5rem;
+  --field-needs: 5.5rem; /* with one line of verdict */
+  --tray-needs: 12rem; /* three rows, and the buttons above them */
+  --key-needs: 4.25rem;
+  --bench-needs: calc(var(--field-needs) + var(--completions-height) + var(--tray-needs) + var(--key-needs));
+}
+
 main {
-  --dial: clamp(15rem, 100dvh - 29rem - var(--completions-height), 22rem);
+  --rest-needs: calc(var(--header-needs) + var(--bench-needs) + 1.75rem);
+  --dial: clamp(15rem, 100dvh - var(--rest-needs), 22rem);
   display: grid;
   grid-template:
     "room dial readings" auto
@@ -46,7 +59,8 @@ main {
 
 /* The order takes what room it can from the dial. */
 main.commissioned {
-  --dial: clamp(14rem, 100dvh - 35rem - var(--completions-height), 22rem);
+  --rest-needs: calc(var(--header-needs) + var(--order-needs) + var(--bench-needs) + 1.25rem);
+  --dial: clamp(14rem, 100dvh - var(--rest-needs), 22rem);
   grid-template-areas: "room dial readings" "room order order" "room bench bench";
   grid-template-rows: auto auto 1fr;
   row-gap: 0.25rem;
@@ -119,6 +133,9 @@ main.commissioned {
 @media (max-width: 60rem), (max-height: 28rem) {
   :root {
     --advice-height: 2.9em;
+
+    /* With the shelf, there has to be a window's height below the top of Take back. Its row (3rem),
+       the tray (12rem), the key (4rem) and the margins always make up at least 20rem of that. */
     --shelf-height: calc(100dvh - 20rem);
   }
 
@@ -142,8 +159,21 @@ main.commissioned {
     row-gap: 0.25rem;
   }
 
-  /* The dial leaves room for all that's between it and the bottom of the field. */
-  main > #dial { max-width: max(10rem, 100dvh - 20rem); justify-self: center }
+  /* The dial leaves room for all that's between it and the bottom of the field. The 1.5rem is for a
+     second line of verdict, and a little to spare. */
+  main > #dial {
+    --below-dial: calc(var(--readings-need) + var(--order-needs) + var(--field-needs) + 1.5rem);
+    max-width: max(10rem, 100dvh - var(--below-dial));
+    justify-self: center;
+  }
+
+  main > .room { height: auto; border-radius: var(--radius) }
+  .room .ledge { display: none }
+
+  main > .readings { gap: 0.35rem }
+  .readings dl { grid-template-columns: auto auto; justify-content: space-between }
+  .readings b { font-size: 1.4rem }
+  .readings p { margin: 0 }
 
   /* A finished pot gets the whole width. */
   main.finished { grid-template: "room" 24rem "bench" auto / minmax(0, 1fr) }
@@ -172,7 +202,12 @@ main.commissioned {
   .page { max-width: 60rem }
 
   main:not(.finished) {
-    --dial: min(100vw - 25.5rem, 100dvh - 1rem);
+    --bench-width: 22.5rem;
+
+    /* Beside the dial are the bench, a gap, the page's padding and a scroll bar. That leaves the
+       dial 10rem in the narrowest window that gets this layout. */
+    --beside-dial: calc(var(--bench-width) + 0.5rem + 1.5rem + 1rem);
+    --dial: min(100vw - var(--beside-dial), 100dvh - 1rem);
     --verdict-height: 2.4rem;
     grid-template:
       "dial readings" auto
@@ -197,7 +232,7 @@ main.commissioned {
   @media (width >= 46rem) {
     main:not(.finished) {
       grid-template-areas: "room dial readings" "room dial order" "room dial bench";
-      grid-template-columns: minmax(0, 5fr) minmax(0, 7fr) minmax(22.5rem, 10fr);
+      grid-template-columns: minmax(0, 5fr) minmax(0, 7fr) minmax(var(--bench-width), 10fr);
     }
 
     main:not(.finished) > .room { grid-area: room; margin-top: 0 }

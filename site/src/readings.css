@@ -1,3 +1,4 @@
+/* style.css has the rules for a narrow screen. */
 .readings { grid-area: readings; align-self: center }
 .readings, dl { display: grid; grid-template-columns: 1fr; gap: 0.6rem; margin: 0 }
 dl > div { display: block }
@@ -6,10 +7,3 @@ dd { margin: 0; color: var(--muted-foreground); font-size: 0.85rem; white-space:
 b { color: var(--cream); font: 500 2rem/1.1 var(--serif); font-variant-numeric: lining-nums tabular-nums }
 progress { width: 100%; height: 0.35rem }
 p { font-size: 0.875rem; line-height: 1.45 }
-
-@media (max-width: 60rem), (max-height: 28rem) {
-  .readings { gap: 0.35rem }
-  dl { grid-template-columns: auto auto; justify-content: space-between }
-  b { font-size: 1.4rem }
-  p { margin: 0 }
-}

@@ -1,3 +1,4 @@
+/* style.css has the rules for a narrow screen. */
 .room {
   grid-area: room;
   position: relative;
@@ -26,8 +27,3 @@
 .bottle, .jar { right: 0 }
 .vase, .bottle { bottom: 68% }
 .bowl, .jar { bottom: 42% }
-
-@media (max-width: 60rem), (max-height: 28rem) {
-  .room { height: auto; border-radius: var(--radius) }
-  .ledge { display: none }
-}
