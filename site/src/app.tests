@@ -1,7 +1,31 @@
 import test_tabs { css }
-import ./player { is_in_window, open_studio }
+import ./player { choose_new, is_in_window, open_studio, reading }
 
 with test_tabs
+
+test "the first pot in README.md plays just as it's shown there" {
+  set_time_limit(2m)
+  tab = open_studio()
+  choose_new(tab, "Bowl")
+  rows = [
+    ("HONEY", "leave a lean of", "19.5", 5),
+    ("CREAM", "steady it to", "3.1", 10),
+    ("EVERYTHING", "leave a lean of", "7.2", 20),
+    ("CONVERSATION", "steady it to", "2.6", 32),
+    ("OLIVE", "leave a lean of", "9.0", 37),
+    ("GRANDMOTHER", "steady it to", "4.5", 48),
+  ]
+  for (word, effect, lean, letters) in rows {
+    tab.type("Your word", word)
+    expect reading(tab, "#verdict") == "{word} would {effect} {lean}."
+    tab.press("enter")
+    expect reading(tab, "#lean, #height") == "{lean} of 20 allowed | {letters} of 48 letters"
+  }
+
+  expect reading(tab, ".ending :is(h2, .stars, #outcome)")
+    == "A steady bowl | ★★☆ | 6 words, average lean 7.7, no hints"
+  expect tab.is_visible("Shelve it and make another")
+}
 
 test "the sound stays off once it's turned off" {
   tab = open_studio()
