@@ -24,8 +24,8 @@ pub data Recipe {
 //
 // At first a pot only lost a word to a mend, so the heights in `hints` and `mends` said everything:
 // which words each hint was for, and where each seam was. Take back ended that, and added
-// `words_at_hints` and `seams_left`. In either, none means to go by the heights, as an older save
-// has to. Players' saves have both forms, and the heights still give the counts.
+// `words_at_hints` and `seams_left`. In either, none always means to go by the heights. An older
+// save has nothing else, and a new pot needs nothing else yet. The heights still give the counts.
 
 // The words that the pot had at each hint.
 fn Recipe.hinted_words(self) -> List<List<Text>> {
